@@ -1,0 +1,14 @@
+# Notes
+
+## Open questions about the spec
+- **What is a uniform stream uniform over?** Over all 2^20 labels, a sparse map would make it a second mostly-unmapped stream. So it's uniform over the labels that are in the map.
+- **What is "the number of shared pages"?** It's taken to be the stored pages that two or more top entries point to. The report also says how many top entries point to them.
+- **What does a map file look like?** The spec gives no format, so README.md defines one. A swap has only a new label, and a forward has only a port.
+
+## Rules that must always hold
+1. For every label from 0 to 2^20 - 1, the table gives the same action as the sorted map.
+2. A label that isn't in my map is always dropped.
+3. No two stored pages have the same contents.
+4. A lookup never allocates.
+5. A value outside 20 bits is rejected before anything is indexed. It's never cut down to some other label.
+6. My map is used as I wrote it, or refused. No line is skipped, and none overrides another.

@@ -1,0 +1,3 @@
+# labeltable
+
+Compiles a router's incoming-label map into a two-level table over the 20-bit label space.
