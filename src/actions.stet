@@ -1,0 +1,61 @@
+// Labels, and what a router can do with a packet that has one.
+
+pub const label_bits = 20
+pub const label_count = 1 << label_bits
+
+// An Action keeps its kind in its low bits, and a label or a port in the rest.
+const kind_bits = 2
+const kind_mask = (1 << kind_bits) - 1
+pub const port_count = 1 << (32 - kind_bits)
+
+pub type Label = u32 where it < label_count
+pub type Port = u32 where it < port_count
+
+pub type Operation = drop | pop | swap(Label) | forward(Port)
+
+// An Operation packed into four bytes, which is half its size. This is what tables hold and what
+// lookups return. Each operation has only one packed form, so equal pages have equal bits.
+pub type Action { pub readonly bits: u32 }
+  claim match @bits & kind_mask {
+    0 | 1 => @bits >> kind_bits == 0
+    2 => @bits >> kind_bits < label_count
+    else => true
+  }
+
+pub const drop = Action { bits: 0 }
+
+pub fn Action.new(operation: Operation) -> Action {
+  // Packing loses nothing, so only a drop is ever taken for a drop.
+  claim result.operation() == operation
+  claim (result == drop) == (operation is :drop)
+
+  match operation {
+    :drop => drop
+    :pop => Action { bits: 1 }
+    :swap(label) => Action { bits: (label << kind_bits) | 2 }
+    :forward(port) => Action { bits: (port << kind_bits) | 3 }
+  }
+}
+
+pub fn Action.operation(self) -> Operation {
+  claim never panics
+
+  match @bits & kind_mask {
+    0 => :drop
+    1 => :pop
+    2 => :swap(@bits >> kind_bits)
+    else => :forward(@bits >> kind_bits)
+  }
+}
+
+// An action is shown as it's written in a map file.
+pub Action is Shown {
+  fn text(self) -> Text {
+    match @operation() {
+      :drop => "drop"
+      :pop => "pop"
+      :swap(label) => "swap {label}"
+      :forward(port) => "forward {port}"
+    }
+  }
+}
