@@ -1,0 +1,50 @@
+// The operator's map as a sorted list of rules. Its binary search is the reference that the table
+// has to agree with, and that it's timed against.
+import ./actions { Action, Label, drop, label_count }
+
+// Gives one action to each label from first to last, including both.
+pub data Rule { first: Label, last: Label, action: Action } where first <= last
+
+pub spec fn Rule.covers(self, label: Int) -> Bool { @first <= label <= @last }
+
+pub fn Rule.size(self) -> Int { Int(@last) - Int(@first) + 1 }
+
+pub type LabelMap { pub readonly rules: List<Rule> = [] }
+  // The rules are in order, and no two have a label in common.
+  claim every i in 0..@rules.size {
+    every j in i + 1..@rules.size { @rules[i].last < @rules[j].first }
+  }
+
+pub fn LabelMap.new() -> LabelMap { LabelMap {} }
+
+// Adds a rule for labels that are above all of those so far. Returns false if they aren't.
+pub fn LabelMap.append(edit self, rule: Rule) -> Bool {
+  claim result == every earlier in old @rules { earlier.last < rule.first }
+  claim @rules == if result { old @rules + [rule] } else { old @rules }
+
+  if @rules.last() is some(previous) and previous.last >= rule.first { return false }
+  @rules.push(rule)
+  true
+}
+
+// Returns the action for a value, or none if the value doesn't fit in 20 bits.
+pub fn LabelMap.lookup(self, value: Int) -> Action? {
+  claim (result is none) == (value < 0 or value >= 1 << 20)
+  claim every rule in @rules {
+    if rule.covers(value) { result == rule.action }
+  }
+
+  claim if result is some(action) and not any rule in @rules { rule.covers(value) } {
+    action == drop
+  }
+
+  claim never allocates
+  claim never frees
+  claim never panics
+
+  label = try Label.of(value)
+  at = @rules.partition_point(rule => rule.last < label)
+  if @rules.get(at) is some(rule) and rule.first <= label { rule.action } else { drop }
+}
+
+pub fn LabelMap.mapped_count(self) -> Int { @rules.sum(rule => rule.size()) }
