@@ -1,0 +1,95 @@
+// Reads a map file. Each line has a label or a range of labels, and then an action:
+//
+//     16          pop
+//     100-199     swap 2000   # A comment runs to the end of its line.
+//     300         forward 7
+//     400         drop
+must only panic explicitly
+
+import ./actions { Action, Label, Port, label_count, port_count }
+import ./label_map { LabelMap, Rule }
+
+pub type Problem =
+  | bad_label
+  | bad_port
+  | backward_range
+  | bad_action
+  | extra_words
+  | mapped_twice(label: Label, earlier_line: Int)
+
+pub data BadLine { line: Int, problem: Problem }
+
+pub BadLine is Shown {
+  fn text(self) -> Text {
+    reason = match @problem {
+      :bad_label => "expected a label from 0 to {label_count - 1}"
+      :bad_port => "expected a port from 0 to {port_count - 1}"
+      :backward_range => "the range ends before it begins"
+      :bad_action => "expected swap LABEL, pop, forward PORT or drop"
+      :extra_words => "there's more text after the action"
+      :mapped_twice(label, earlier_line) => "label {label} is already mapped on line {earlier_line}"
+    }
+
+    "line {@line}: {reason}"
+  }
+}
+
+data NumberedRule { line: Int, rule: Rule }
+
+// The rules may come in any order.
+pub fn parse(file: [u8]) -> LabelMap fails BadLine {
+  var rules = List<NumberedRule>(), line = 0
+  for text in file.split('\n') {
+    line += 1
+    (content, _) = text.cut('#')
+    found = parse_line(content) catch problem { fail BadLine { line, problem } }
+    if found is some(rule) { rules.push(NumberedRule { line, rule }) }
+  }
+
+  rules.sort_by_int(numbered => numbered.rule.first)
+
+  var map = LabelMap(), previous_line = 0
+  for numbered in rules {
+    // In this order, a rule that's refused begins inside the one before it.
+    if not map.append(numbered.rule) {
+      earlier_line = min(previous_line, numbered.line)
+      problem = Problem.mapped_twice(numbered.rule.first, earlier_line)
+      fail BadLine { line: max(previous_line, numbered.line), problem }
+    }
+
+    previous_line = numbered.line
+  }
+
+  map
+}
+
+// Returns none for a blank line.
+fn parse_line(content: [u8]) -> Rule? fails Problem {
+  var words = content.words()
+  (first_digits, last_digits) = (try words.next()).cut('-')
+  first = parse_label(first_digits)
+  last = if last_digits is some(digits) { parse_label(digits) } else { first }
+  if last < first { fail Problem.backward_range }
+
+  name = words.next() else fail Problem.bad_action
+  action = match name {
+    "drop" => Action(:drop)
+    "pop" => Action(:pop)
+    "swap" => Action(:swap(parse_label(words.next() else fail Problem.bad_label)))
+    "forward" => Action(:forward(parse_port(words.next() else fail Problem.bad_port)))
+    else => fail Problem.bad_action
+  }
+
+  if words.next() is not none { fail Problem.extra_words }
+  Rule { first, last, action }
+}
+
+fn parse_label(digits: [u8]) -> Label fails Problem {
+  number = digits.parse_digits(10) else fail Problem.bad_label
+  Label.of(number) else fail Problem.bad_label
+}
+
+fn parse_port(digits: [u8]) -> Port fails Problem {
+  number = digits.parse_digits(10) else fail Problem.bad_port
+  Port.of(number) else fail Problem.bad_port
+}

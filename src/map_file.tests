@@ -1,0 +1,77 @@
+import random
+import ./actions { Operation }
+import ./sample_maps { Stretch, map_of }
+
+// Returns the message with which a file is refused.
+fn refusal(file: Str) -> Text? {
+  _ = parse(file) catch e { return "{e}" }
+  none
+}
+
+test "each kind of line, in any order" {
+  map = parse("# edge router\n300 forward 7\r\n\n\t100-199  swap 2000 # core\n16 pop#x\n400 drop")
+  expect map.rules == [
+    Rule { first: 16, last: 16, action: Action(:pop) },
+    Rule { first: 100, last: 199, action: Action(:swap(2000)) },
+    Rule { first: 300, last: 300, action: Action(:forward(7)) },
+    Rule { first: 400, last: 400, action: Action(:drop) },
+  ]
+}
+
+test "a file with no rules is an empty map" {
+  expect parse(each("", "\n \n", "# 16 pop")).rules.is_empty()
+}
+
+test "the largest numbers are accepted" {
+  expect refusal(each("0-1048575 swap 1048575", "1048575 forward 1073741823")) is none
+}
+
+test "a label has to be a decimal number that fits in 20 bits" {
+  word = each("1048576", "4294967296", "18446744073709551617", "-1", "+1", "0x10", "1.5", "x")
+  file = each("{word} pop", "0-{word} pop", "{word}-9 pop", "0 swap {word}")
+  expect refusal(file) == "line 1: expected a label from 0 to 1048575"
+}
+
+test "other mistakes are refused, with their line" {
+  expect refusal("# a\n\n9-8 pop") == "line 3: the range ends before it begins"
+  expect refusal(each("1- pop", "1-2-3 pop", "1 swap"))
+    == "line 1: expected a label from 0 to 1048575"
+  expect refusal(each("1 forward", "1 forward -1", "1 forward 1073741824"))
+    == "line 1: expected a port from 0 to 1073741823"
+  expect refusal(each("1", "1 push 2", "1 POP", "1 # pop"))
+    == "line 1: expected swap LABEL, pop, forward PORT or drop"
+  expect refusal(each("1 pop 2", "1 swap 2 3", "1 drop 2 drop"))
+    == "line 1: there's more text after the action"
+}
+
+test "a label that's mapped twice is refused, with both lines" {
+  expect refusal("5 pop\n5 pop") == "line 2: label 5 is already mapped on line 1"
+  expect refusal("9-12 pop\n20 pop\n1-9 drop") == "line 3: label 9 is already mapped on line 1"
+  expect refusal("0-99 pop\n200 pop\n50 drop") == "line 3: label 50 is already mapped on line 1"
+}
+
+type Small = Int where 0 <= it <= 12
+
+test "a file is refused exactly when two of its ranges meet" (ends: List<(Small, Small)>) {
+  ranges = ends.first_items(4).map(((a, b)) => (min(a, b), max(a, b)))
+  file = ranges.map(((first, last)) => "{first}-{last} pop").join("\n")
+  var has_overlap = false
+  for label in 0..=12 {
+    if ranges.count(((first, last)) => first <= label <= last) > 1 { has_overlap = true }
+  }
+
+  expect (refusal(file) is not none) == has_overlap
+}
+
+test "any rule reads back as it was written" (label: Label, operation: Operation) {
+  action = Action(operation)
+  expect parse("{label} {action}").rules == [Rule { first: label, last: label, action }]
+}
+
+test "a map reads back from its lines in any order" (stretches: List<Stretch>, seed: u8) {
+  map = map_of(stretches)
+  var lines = map.rules.map(rule => "{rule.first}-{rule.last} {rule.action}")
+  var rng = random.new(seed)
+  rng.shuffle(edit lines)
+  expect parse(lines.join("\n")).rules == map.rules
+}
