@@ -1,0 +1,92 @@
+// The two-level table. A label's high bits choose an entry of the top array, which names a page,
+// and its low bits choose an action in that page.
+import ./actions { Action, Label, drop, label_count }
+import ./label_map { LabelMap, Rule }
+
+// With 8 low bits, the top array takes 8 KB, so it stays in the first-level cache, and a label that
+// has no neighbors costs only a 1 KB page.
+pub const page_size = 1 << 8
+pub const top_size = label_count / page_size
+
+type Page = [Action; page_size]
+type TopIndex = Int where 0 <= it < top_size
+
+// The unmapped parts of the label space point to an ordinary page of drops, so a lookup needs no
+// test for them.
+pub type PageTable { top: [u16; top_size], pages: List<Page> }
+  claim every position in @top { position < @pages.size }
+
+  // No two stored pages have the same contents.
+  claim every i in 0..@pages.size {
+    every j in 0..i { @pages[i] != @pages[j] }
+  }
+
+// Returns the action for a value, or none if the value doesn't fit in 20 bits.
+pub fn PageTable.lookup(self, value: Int) -> Action? {
+  claim (result is none) == (value < 0 or value >= 1 << 20)
+  claim never allocates
+  claim never frees
+  claim never panics
+
+  label = try Label.of(value)
+  @pages[@top[label / page_size]][label % page_size]
+}
+
+pub fn compile(map: LabelMap) -> PageTable {
+  // The table agrees with the reference on every label.
+  claim every label in 0..1 << 20 { result.lookup(label) == map.lookup(label) }
+
+  // A label that isn't in the map is dropped.
+  claim every label in 0..1 << 20 {
+    if not any rule in map.rules { rule.covers(label) } { result.lookup(label) == drop }
+  }
+
+  var top = [u16(0); top_size], pages = List<Page>(), positions = Map<Page, u16>()
+  for high in 0..top_size {
+    invariant pages.size <= high
+    invariant every page, position in positions {
+      position < pages.size and pages[position] == page
+    }
+
+    invariant every position, page in pages { positions.get(page) == u16(position) }
+    invariant every done in 0..high {
+      top[done] < pages.size and is_page_of(map, done, pages[top[done]])
+    }
+
+    page = build_page(map, high)
+    top[high] = positions.get_or_insert(page, u16(pages.size))
+    if top[high] == pages.size { pages.push(page) }
+  }
+
+  PageTable { top, pages }
+}
+
+spec fn is_page_of(map: LabelMap, high: Int, page: Page) -> Bool {
+  every low in 0..page_size { is_action_of(map.rules, high * page_size + low, page[low]) }
+}
+
+// Whether the action is that of the rule that covers the label, or a drop if none does.
+spec fn is_action_of(rules: [Rule], label: Int, action: Action) -> Bool {
+  (every rule in rules {
+    if rule.covers(label) { action == rule.action }
+  }) and (action == drop or any rule in rules { rule.covers(label) })
+}
+
+fn build_page(map: LabelMap, high: TopIndex) -> Page {
+  claim is_page_of(map, high, result)
+
+  start = high * page_size
+  end = start + page_size
+  var page = [drop; page_size]
+  for at in map.rules.partition_point(rule => rule.last < start)..map.rules.size {
+    invariant every low in 0..page_size { is_action_of(map.rules[..at], start + low, page[low]) }
+
+    rule = map.rules[at]
+    if rule.first >= end { break }
+    from = max(Int(rule.first), start) - start
+    to = min(Int(rule.last) + 1, end) - start
+    page[from..to].fill(rule.action)
+  }
+
+  page
+}

@@ -1,0 +1,69 @@
+import ./map_file { parse }
+import ./sample_maps { Stretch, map_of }
+
+// The plain version: one action for each label, with no search and no pages.
+fn flat_table(map: LabelMap) -> List<Action> {
+  var actions = List.filled(label_count, drop)
+  for rule in map.rules {
+    for label in rule.first..=rule.last { actions[label] = rule.action }
+  }
+
+  actions
+}
+
+test "every label gets the map's action, from both the table and the reference" {
+  map = parse(
+    each(
+      "",
+      "0-1048575 pop",
+      "0 pop\n255-256 swap 9\n511 forward 1\n512 drop\n1000-70000 forward 2\n1048575 swap 0",
+    )
+  )
+  compiled = compile(map)
+  for label, action in flat_table(map) {
+    expect compiled.lookup(label) == action and map.lookup(label) == action
+  }
+}
+
+test "the table agrees with the reference around the ends of each rule" (stretches: List<Stretch>) {
+  map = map_of(stretches)
+  compiled = compile(map)
+  for rule in map.rules {
+    for distance in [-256, -1, 0, 1, 256] {
+      for value in [rule.first + distance, rule.last + distance] {
+        expect compiled.lookup(value) == map.lookup(value)
+      }
+    }
+  }
+
+  expect Set.of(compiled.pages).size == compiled.pages.size
+  expect Set.of(compiled.top).size == compiled.pages.size  // No page is stored in vain.
+}
+
+test "a value outside 20 bits is rejected, even if its low bits are mapped" {
+  compiled = compile(parse("0-1048575 pop"))
+  expect compiled.lookup(each(-1, 1 << 20, 1 << 32, Int.min_value(), Int.max_value())) is none
+}
+
+test "equal pages are stored once, however their rules are written" {
+  compiled = compile(parse("0-9 pop\n256-260 pop\n261-265 pop\n512-767 drop"))
+  expect compiled.pages.size == 2
+  expect compiled.top[..4] == [0, 0, 1, 1]
+}
+
+test "pages that differ only in their last action are kept apart" {
+  compiled = compile(parse("255 forward 1\n511 forward 2\n767 swap 1"))
+  expect compiled.pages.size == 4
+}
+
+test "every page can be different" {
+  var map = LabelMap()
+  for high in 0..top_size {
+    label = u32(high * page_size)
+    expect map.append(Rule { first: label, last: label, action: Action(:swap(label)) })
+  }
+
+  compiled = compile(map)
+  expect compiled.pages.size == 4096
+  for rule in map.rules { expect compiled.lookup(rule.first) == rule.action }
+}
