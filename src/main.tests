@@ -1,0 +1,50 @@
+// These tests run the real main on a simulated machine.
+import server/scenarios { CommandResult, run_command }
+
+fn with_tool(scene: fn()) {
+  scenarios.run(
+    main,
+    autostart: false,
+    files: [
+      ("edge.map", "0 pop\n100-199 swap 2000\n1024-2047 forward 7\n"),
+      ("twice.map", "1-9 pop\n5 drop\n"),
+      ("empty.map", ""),
+    ],
+    scene,
+  )
+}
+
+test "lookup prints each label's action, and drops one that isn't mapped" with scenarios {
+  with_tool(() => {
+    expect run_command("lookup edge.map 0 199 200 1024")
+      == CommandResult { stdout: "0 pop\n199 swap 2000\n200 drop\n1024 forward 7\n" }
+    expect run_command("lookup empty.map 1048575") == CommandResult { stdout: "1048575 drop\n" }
+  })
+}
+
+test "lookup rejects a value outside 20 bits, and answers the rest" with scenarios {
+  with_tool(() => {
+    value = each("-1", "1048576", "4294967296")
+    expect run_command("lookup edge.map {value} 0")
+      == CommandResult { exit_code: 1, stdout: "{value} rejected: not a 20-bit label\n0 pop\n" }
+  })
+}
+
+test "a map that can't be used gives no answers" with scenarios {
+  with_tool(() => {
+    expect run_command("lookup twice.map 1") == CommandResult {
+      exit_code: 2,
+      stderr: "labeltable: twice.map: line 2: label 5 is already mapped on line 1\n",
+    }
+
+    expect run_command("lookup no.map 1")
+      == CommandResult { exit_code: 2, stderr: "labeltable: no.map: no such file or folder\n" }
+  })
+}
+
+test "a bad command line exits with 2" with scenarios {
+  with_tool(() => {
+    outcome = run_command(each("", "lookup edge.map", "lookup edge.map x", "find edge.map"))
+    expect outcome.exit_code == 2 and outcome.stdout == ""
+  })
+}
