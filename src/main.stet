@@ -6,9 +6,11 @@ import system
 import ./label_map { LabelMap }
 import ./map_file
 import ./page_table
+import ./report
 
 // Compiles a map of 20-bit labels into a two-level lookup table.
 type Command =
+  | size(map: cli.File)                    // report the table's size and its shared pages
   | lookup(map: cli.File, labels: Values)  // print the table's action for each label
 
 // These may be out of range, since it's for the table to reject them.
@@ -21,6 +23,11 @@ type UnusableMap { message: Text }
 fn load(file: cli.File) -> LabelMap fails UnusableMap {
   contents = io.read(file.path()) catch e { fail UnusableMap { message: e.unquoted() } }
   map_file.parse(contents) catch e { fail UnusableMap { message: "{file.text()}: {e}" } }
+}
+
+fn print_size(map: LabelMap) -> u8 {
+  Console.print(report.size_text(map, page_table.compile(map)))
+  0
 }
 
 fn look_up(map: LabelMap, values: [Int]) -> u8 {
@@ -40,6 +47,7 @@ fn look_up(map: LabelMap, values: [Int]) -> u8 {
 
 fn run(command: Command) -> u8 {
   match command {
+    :size(file) => print_size(load(file))
     :lookup(file, values) => look_up(load(file), values)
   }
 }

@@ -14,6 +14,21 @@ fn with_tool(scene: fn()) {
   )
 }
 
+// The pages are the first one, one of drops, and one that forwards, which four entries point to.
+const edge_size = """
+  map           3 rules for 1,125 labels
+  top array     4,096 entries, 8,192 bytes
+  stored pages  3, of 256 actions each, 3,072 bytes
+  shared pages  2, used by 4,095 top entries
+  table size    11,264 bytes, 0.3% of a flat table
+  """
+
+test "size reports the table's size and its shared pages" with scenarios {
+  with_tool(() => {
+    expect run_command("size edge.map") == CommandResult { stdout: "{edge_size}\n" }
+  })
+}
+
 test "lookup prints each label's action, and drops one that isn't mapped" with scenarios {
   with_tool(() => {
     expect run_command("lookup edge.map 0 199 200 1024")

@@ -8,6 +8,9 @@ import ./label_map { LabelMap, Rule }
 pub const page_size = 1 << 8
 pub const top_size = label_count / page_size
 
+pub const top_bytes = top_size * 2
+pub const page_bytes = page_size * 4
+
 type Page = [Action; page_size]
 type TopIndex = Int where 0 <= it < top_size
 
@@ -30,6 +33,16 @@ pub fn PageTable.lookup(self, value: Int) -> Action? {
 
   label = try Label.of(value)
   @pages[@top[label / page_size]][label % page_size]
+}
+
+// A page is shared if two or more top entries point to it.
+pub data Sharing { stored_pages: Int, shared_pages: Int, entries_that_share: Int }
+
+pub fn PageTable.sharing(self) -> Sharing {
+  var entry_counts = List.filled(@pages.size, 0)
+  for position in @top { entry_counts[position] += 1 }
+  shared = entry_counts.filter(count => count >= 2)
+  Sharing { stored_pages: @pages.size, shared_pages: shared.size, entries_that_share: shared.sum() }
 }
 
 pub fn compile(map: LabelMap) -> PageTable {

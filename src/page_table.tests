@@ -64,6 +64,16 @@ test "every page can be different" {
   }
 
   compiled = compile(map)
-  expect compiled.pages.size == 4096
+  expect compiled.sharing()
+    == Sharing { stored_pages: 4096, shared_pages: 0, entries_that_share: 0 }
   for rule in map.rules { expect compiled.lookup(rule.first) == rule.action }
+}
+
+test "a page counts as shared from its second top entry on" {
+  expect compile(parse("")).sharing()
+    == Sharing { stored_pages: 1, shared_pages: 1, entries_that_share: 4096 }
+  expect compile(parse("0 pop")).sharing()
+    == Sharing { stored_pages: 2, shared_pages: 1, entries_that_share: 4095 }
+  expect compile(parse("0 pop\n512 pop")).sharing()
+    == Sharing { stored_pages: 2, shared_pages: 2, entries_that_share: 4096 }
 }

@@ -1,0 +1,28 @@
+// The reports, as text with no final newline.
+import ./actions { label_count }
+import ./label_map { LabelMap }
+import ./page_table { PageTable, page_bytes, page_size, top_bytes, top_size }
+
+// What a table would take if it had an action for each label, and shared nothing.
+const flat_bytes = label_count / page_size * page_bytes
+
+pub fn size_text(map: LabelMap, compiled: PageTable) -> Text {
+  sharing = compiled.sharing()
+  stored_bytes = sharing.stored_pages * page_bytes
+  total_bytes = top_bytes + stored_bytes
+
+  rules = map.rules.size.with_noun("rule")
+  labels = map.mapped_count().with_noun("label")
+  stored = sharing.stored_pages.with_commas()
+  shared = sharing.shared_pages.with_commas()
+  of_flat = percent(total_bytes, flat_bytes)
+  """
+    map           {rules} for {labels}
+    top array     {top_size.with_commas()} entries, {top_bytes.with_commas()} bytes
+    stored pages  {stored}, of {page_size} actions each, {stored_bytes.with_commas()} bytes
+    shared pages  {shared}, used by {sharing.entries_that_share.with_commas()} top entries
+    table size    {total_bytes.with_commas()} bytes, {of_flat} of a flat table
+    """
+}
+
+fn percent(part: Int, whole: Int) -> Text { "{(100.0 * F64(part) / F64(whole)).to_fixed(1)}%" }
