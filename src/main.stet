@@ -3,6 +3,7 @@
 import cli
 import io
 import system
+import ./benchmark
 import ./label_map { LabelMap }
 import ./map_file
 import ./page_table
@@ -10,19 +11,32 @@ import ./report
 
 // Compiles a map of 20-bit labels into a two-level lookup table.
 type Command =
-  | size(map: cli.File)                    // report the table's size and its shared pages
+  | bench(map: cli.File, Bench)  // report the table's size, and time it against binary search
+  | size(map: cli.File)  // report the table's size and its shared pages
   | lookup(map: cli.File, labels: Values)  // print the table's action for each label
+
+data Bench {
+  seed: u64 = 1,  // chooses the streams' labels
+}
 
 // These may be out of range, since it's for the table to reject them.
 type Values = List<Int> where it.size > 0
 
 Command is cli.Cli
+Bench is cli.Cli { seed as "--seed N" }
 
 type UnusableMap { message: Text }
 
 fn load(file: cli.File) -> LabelMap fails UnusableMap {
   contents = io.read(file.path()) catch e { fail UnusableMap { message: e.unquoted() } }
   map_file.parse(contents) catch e { fail UnusableMap { message: "{file.text()}: {e}" } }
+}
+
+fn bench(map: LabelMap, seed: u64) -> u8 {
+  compiled = page_table.compile(map)
+  Console.print("{report.size_text(map, compiled)}\n")
+  Console.print(report.speed_text(benchmark.run(map, compiled, seed)))
+  0
 }
 
 fn print_size(map: LabelMap) -> u8 {
@@ -47,6 +61,7 @@ fn look_up(map: LabelMap, values: [Int]) -> u8 {
 
 fn run(command: Command) -> u8 {
   match command {
+    :bench(file, options) => bench(load(file), options.seed)
     :size(file) => print_size(load(file))
     :lookup(file, values) => look_up(load(file), values)
   }

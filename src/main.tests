@@ -29,6 +29,21 @@ test "size reports the table's size and its shared pages" with scenarios {
   })
 }
 
+// The simulated clock stands still, so the times are 0. test/bench.sh looks at real ones.
+test "bench reports the size, and then each stream" with scenarios {
+  speeds = """
+    Median time per lookup, over 262,144 labels:
+    stream           mapped    table  binary search  speedup
+    uniform          100.0%  0.00 ns        0.00 ns  unclear
+    clustered        100.0%  0.00 ns        0.00 ns  unclear
+    mostly-unmapped    5.0%  0.00 ns        0.00 ns  unclear
+    """
+  with_tool(() => {
+    expect run_command("bench edge.map --seed 2")
+      == CommandResult { stdout: "{edge_size}\n\n{speeds}\n" }
+  })
+}
+
 test "lookup prints each label's action, and drops one that isn't mapped" with scenarios {
   with_tool(() => {
     expect run_command("lookup edge.map 0 199 200 1024")

@@ -1,5 +1,7 @@
 // The reports, as text with no final newline.
+import unicode
 import ./actions { label_count }
+import ./benchmark { Measurement, stream_size }
 import ./label_map { LabelMap }
 import ./page_table { PageTable, page_bytes, page_size, top_bytes, top_size }
 
@@ -23,6 +25,27 @@ pub fn size_text(map: LabelMap, compiled: PageTable) -> Text {
     shared pages  {shared}, used by {sharing.entries_that_share.with_commas()} top entries
     table size    {total_bytes.with_commas()} bytes, {of_flat} of a flat table
     """
+}
+
+pub fn speed_text(measurements: [Measurement]) -> Text {
+  var rows: List<List<Text>> = [["stream", "mapped", "table", "binary search", "speedup"]]
+  for measured in measurements {
+    rows.push([
+      measured.pattern.title,
+      percent(measured.mapped_count, stream_size),
+      "{measured.table_ns.to_fixed(2)} ns",
+      "{measured.search_ns.to_fixed(2)} ns",
+      speedup(measured),
+    ])
+  }
+
+  columns = unicode.format_table(rows, [:left, :right, :right, :right, :right])
+  "Median time per lookup, over {stream_size.with_commas()} labels:\n{columns.trim_end()}"
+}
+
+fn speedup(measured: Measurement) -> Text {
+  if not measured.is_difference_clear { return "unclear" }
+  "{(measured.search_ns / measured.table_ns).to_fixed(1)}x"
 }
 
 fn percent(part: Int, whole: Int) -> Text { "{(100.0 * F64(part) / F64(whole)).to_fixed(1)}%" }
