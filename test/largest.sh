@@ -1,0 +1,32 @@
+#!/bin/sh
+# Runs the largest map through the built program, $PROGRAM. It has a rule for every label, out of
+# order, and no two of its pages are alike.
+set -eu
+
+labels=1048576
+
+# Multiplying by an odd number visits each label once.
+awk -v n=$labels 'BEGIN {
+  for (i = 0; i < n; i++) { label = i * 40503 % n; print label, "swap", n - 1 - label }
+}' > full.map
+
+"$PROGRAM" size full.map > out
+diff - out <<END
+map           1,048,576 rules for 1,048,576 labels
+top array     4,096 entries, 8,192 bytes
+stored pages  4,096, of 256 actions each, 4,194,304 bytes
+shared pages  0, used by 0 top entries
+table size    4,202,496 bytes, 100.2% of a flat table
+END
+
+# Every label is looked up, in batches that fit on a command line.
+batch=32768
+for first in $(seq 0 $batch $((labels - 1))); do
+  "$PROGRAM" lookup full.map $(seq "$first" $((first + batch - 1)))
+done > answers
+sort -n full.map | cmp - answers
+
+code=0
+"$PROGRAM" lookup full.map $labels > out || code=$?
+[ $code = 1 ]
+echo "$labels rejected: not a 20-bit label" | diff - out
