@@ -54,6 +54,8 @@ pub fn compile(map: LabelMap) -> PageTable {
     if not any rule in map.rules { rule.covers(label) } { result.lookup(label) == drop }
   }
 
+  claim never panics
+
   var top = [u16(0); top_size], pages = List<Page>(), positions = Map<Page, u16>()
   for high in 0..top_size {
     invariant pages.size <= high
