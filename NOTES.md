@@ -12,3 +12,12 @@
 4. A lookup never allocates.
 5. A value outside 20 bits is rejected before anything is indexed. It's never cut down to some other label.
 6. My map is used as I wrote it, or refused. No line is skipped, and none overrides another.
+
+## Other rules
+- Labels 0 to 15, which MPLS reserves, get no special treatment. They drop unless the map has them.
+- A label that's mapped twice is refused even if both lines give the same action.
+- A label with an explicit `drop` counts as mapped, in the report and in the streams.
+- The page of drops is stored and counted like any other, and only if some top entry points to it.
+- An empty map is valid. If a map has no mapped labels, or no unmapped ones, the streams use the kind that it has, and the `mapped` column shows that.
+- A speedup is shown as `unclear` if the gap between the two times may be noise.
+- An operand of `lookup` that isn't a signed 64-bit integer is a bad argument (exit code 2), and no label is answered.
