@@ -58,7 +58,6 @@ pub fn compile(map: LabelMap) -> PageTable {
 
   var top = [u16(0); top_size], pages = List<Page>(), positions = Map<Page, u16>()
   for high in 0..top_size {
-    invariant pages.size <= high
     invariant every page, position in positions {
       position < pages.size and pages[position] == page
     }
@@ -94,6 +93,7 @@ fn build_page(map: LabelMap, high: TopIndex) -> Page {
   end = start + page_size
   var page = [drop; page_size]
   for at in map.rules.partition_point(rule => rule.last < start)..map.rules.size {
+    // The page is right for the rules before this one.
     invariant every low in 0..page_size { is_action_of(map.rules[..at], start + low, page[low]) }
 
     rule = map.rules[at]
