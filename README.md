@@ -43,6 +43,13 @@ Numbers are decimal. A label is from 0 to 1,048,575, and a port from 0 to 1,073,
 
 `--seed N` chooses other streams. The search has one item for each line of the map, so a range counts once. Lookups don't wait for each other, so the times measure throughput and not latency. With a line for each of the 2^20 labels, reading and compiling took 0.2 s and 70 MB, and a uniform lookup took about 5 ns, against 600 ns for the search.
 
+## The load that it's tuned for
+load/ reads and compiles a busy router's map of 400,000 lines 100 times, half of them in order and half shuffled. Then it makes two billion lookups on one core, split evenly among the three streams.
+
+    $ python3 load/make_maps.py tmp
+    $ stet build load/main.stet -o tmp/load
+    $ tmp/load tmp/ordered.map tmp/shuffled.map
+
 ## What's proved
 For every map, once it has been read:
 - Compiling doesn't panic, and the table gives the same action as the binary search for every label from 0 to 2^20 - 1. That's the action of the rule that covers the label.

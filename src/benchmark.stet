@@ -45,7 +45,7 @@ fn measure(map: LabelMap, compiled: PageTable, stream: Stream) -> Measurement {
 }
 
 // The result depends on every action, so the compiler can't leave a lookup out.
-inline fn checksum(labels: [u32], lookup: fn(u32) -> Action?) -> u32 {
+pub inline fn checksum(labels: [u32], lookup: fn(u32) -> Action?) -> u32 {
   claim never allocates
   claim never frees
 
