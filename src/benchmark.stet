@@ -12,6 +12,11 @@ pub const stream_size = 1 << 18
 // A round makes whole passes over a stream, and a pass of the search can take tens of milliseconds.
 const options = timing.Options { rounds: 10 }
 
+// A pass takes a cache line of labels at a time, and fetches ahead, so that little of the time is
+// the loop's own.
+const batch_size = 16
+const prefetch_distance = 256
+
 // The times are medians, for one lookup.
 pub data Measurement {
   pattern: Pattern,
@@ -49,11 +54,17 @@ pub inline fn checksum(labels: [u32], lookup: fn(u32) -> Action?) -> u32 {
   claim never allocates
   claim never frees
 
-  var sum = u32(0)
-  for label in labels {
-    action = lookup(label) else panic("a stream has only 20-bit labels")
-    sum = sum +% action.bits
+  var sum = u32(0), at: Size = 0
+  while at + batch_size <= labels.size {
+    labels.prefetch(at + prefetch_distance)
+    for k in 0..batch_size { sum = sum +% action_bits(lookup(labels[at + k])) }
+    at += batch_size
   }
 
+  for label in labels[at..] { sum = sum +% action_bits(lookup(label)) }
   sum
+}
+
+inline fn action_bits(found: Action?) -> u32 {
+  (found else panic("a stream has only 20-bit labels")).bits
 }

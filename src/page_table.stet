@@ -16,13 +16,20 @@ type TopIndex = Int where 0 <= it < top_size
 
 // The unmapped parts of the label space point to an ordinary page of drops, so a lookup needs no
 // test for them.
-pub type PageTable { top: [u16; top_size], pages: List<Page> }
-  claim every position in @top { position < @pages.size }
-
-  // No two stored pages have the same contents.
-  claim every i in 0..@pages.size {
-    every j in 0..i { @pages[i] != @pages[j] }
+//
+// The pages lie end to end in `actions`. A top entry says how many pages its page is from where it
+// would be in a flat table, so a lookup adds the whole label, and needn't cut out the low bits.
+// The `where` is what lets a lookup go without a test of that index.
+pub type PageTable { top: [i16; top_size], actions: List<Action> }
+  where every high in 0..top_size {
+    0 <= high + top[high] and (high + top[high] + 1) * page_size <= actions.size
   }
+  // No two stored pages have the same contents.
+  tested claim every i in 0..@page_count() {
+    every j in 0..i { @actions.chunk(i, page_size) != @actions.chunk(j, page_size) }
+  }
+
+fn PageTable.page_count(self) -> Int { @actions.size / page_size }
 
 // Returns the action for a value, or none if the value doesn't fit in 20 bits.
 pub fn PageTable.lookup(self, value: Int) -> Action? {
@@ -32,47 +39,43 @@ pub fn PageTable.lookup(self, value: Int) -> Action? {
   claim never panics
 
   label = try Label.of(value)
-  @pages[@top[label / page_size]][label % page_size]
+  @actions[Int(@top[label / page_size]) * page_size + Int(label)]
 }
 
 // A page is shared if two or more top entries point to it.
 pub data Sharing { stored_pages: Int, shared_pages: Int, entries_that_share: Int }
 
 pub fn PageTable.sharing(self) -> Sharing {
-  var entry_counts = List.filled(@pages.size, 0)
-  for position in @top { entry_counts[position] += 1 }
+  var entry_counts = List.filled(@page_count(), 0)
+  for high, distance in @top { entry_counts[high + distance] += 1 }
   shared = entry_counts.filter(count => count >= 2)
-  Sharing { stored_pages: @pages.size, shared_pages: shared.size, entries_that_share: shared.sum() }
+  Sharing {
+    stored_pages: @page_count(),
+    shared_pages: shared.size,
+    entries_that_share: shared.sum(),
+  }
 }
 
 pub fn compile(map: LabelMap) -> PageTable {
   // The table agrees with the reference on every label.
-  claim every label in 0..1 << 20 { result.lookup(label) == map.lookup(label) }
+  tested claim every label in 0..1 << 20 { result.lookup(label) == map.lookup(label) }
 
   // A label that isn't in the map is dropped.
-  claim every label in 0..1 << 20 {
+  tested claim every label in 0..1 << 20 {
     if not any rule in map.rules { rule.covers(label) } { result.lookup(label) == drop }
   }
 
-  claim never panics
+  tested claim never panics
 
-  var top = [u16(0); top_size], pages = List<Page>(), positions = Map<Page, u16>()
+  var top = [i16(0); top_size], actions = List<Action>(), positions = Map<Page, Int>()
   for high in 0..top_size {
-    invariant every page, position in positions {
-      position < pages.size and pages[position] == page
-    }
-
-    invariant every position, page in pages { positions.get(page) == u16(position) }
-    invariant every done in 0..high {
-      top[done] < pages.size and is_page_of(map, done, pages[top[done]])
-    }
-
     page = build_page(map, high)
-    top[high] = positions.get_or_insert(page, u16(pages.size))
-    if top[high] == pages.size { pages.push(page) }
+    position = positions.get_or_insert(page, actions.size / page_size)
+    if position == actions.size / page_size { actions.extend(page) }
+    top[high] = i16(position - high)
   }
 
-  PageTable { top, pages }
+  PageTable { top, actions }
 }
 
 spec fn is_page_of(map: LabelMap, high: Int, page: Page) -> Bool {

@@ -1,6 +1,11 @@
 import ./map_file { parse }
 import ./sample_maps { Stretch, map_of }
 
+fn PageTable.pages(self) -> List<List<Action>> { @actions.chunks(page_size).map(page => copy page) }
+
+// The page that each top entry points to.
+fn PageTable.positions(self) -> List<Int> { List.filled_by(top_size, high => high + @top[high]) }
+
 // The plain version: one action for each label, with no search and no pages.
 fn flat_table(map: LabelMap) -> List<Action> {
   var actions = List.filled(label_count, drop)
@@ -36,8 +41,8 @@ test "the table agrees with the reference around the ends of each rule" (stretch
     }
   }
 
-  expect Set.of(compiled.pages).size == compiled.pages.size
-  expect Set.of(compiled.top).size == compiled.pages.size  // No page is stored in vain.
+  expect Set.of(compiled.pages()).size == compiled.pages().size
+  expect Set.of(compiled.positions()).size == compiled.pages().size  // No page is stored in vain.
 }
 
 test "a value outside 20 bits is rejected, even if its low bits are mapped" {
@@ -47,13 +52,13 @@ test "a value outside 20 bits is rejected, even if its low bits are mapped" {
 
 test "equal pages are stored once, however their rules are written" {
   compiled = compile(parse("0-9 pop\n256-260 pop\n261-265 pop\n512-767 drop"))
-  expect compiled.pages.size == 2
-  expect compiled.top[..4] == [0, 0, 1, 1]
+  expect compiled.pages().size == 2
+  expect compiled.positions()[..4] == [0, 0, 1, 1]
 }
 
 test "pages that differ only in their last action are kept apart" {
   compiled = compile(parse("255 forward 1\n511 forward 2\n767 swap 1"))
-  expect compiled.pages.size == 4
+  expect compiled.pages().size == 4
 }
 
 test "every page can be different" {
