@@ -2,7 +2,7 @@
 import random
 import extra/timing
 import ./actions { Action }
-import ./label_map { LabelMap }
+import ./sorted_map { SortedMap }
 import ./page_table { PageTable }
 import ./streams { Pattern, Source, Stream }
 
@@ -26,13 +26,13 @@ pub data Measurement {
   is_difference_clear: Bool,  // Whether the gap between the times is more than noise.
 }
 
-pub fn run(map: LabelMap, compiled: PageTable, seed: u64) -> List<Measurement> {
+pub fn run(map: SortedMap, compiled: PageTable, seed: u64) -> List<Measurement> {
   source = Source(map)
   var rng = random.new(seed)
   Pattern.all.map(pattern => measure(map, compiled, source.stream(pattern, stream_size, edit rng)))
 }
 
-fn measure(map: LabelMap, compiled: PageTable, stream: Stream) -> Measurement {
+fn measure(map: SortedMap, compiled: PageTable, stream: Stream) -> Measurement {
   inputs = timing.inputs([stream.labels[..]])
   report = timing.run(options, (edit bench) => {
     bench.time("table", inputs, labels => checksum(labels, label => compiled.lookup(label)))

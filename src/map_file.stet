@@ -7,7 +7,7 @@
 must only panic explicitly
 
 import ./actions { Action, Label, Port, label_count, port_count }
-import ./label_map { LabelMap, Rule }
+import ./sorted_map { SortedMap, Rule }
 
 pub type Problem =
   | bad_label
@@ -37,7 +37,7 @@ pub BadLine is Shown {
 data NumberedRule { line: Int, rule: Rule }
 
 // The rules may come in any order.
-pub fn parse(file: [u8]) -> LabelMap fails BadLine {
+pub fn parse(file: [u8]) -> SortedMap fails BadLine {
   var rules = List<NumberedRule>(), line = 0
   for text in file.split('\n') {
     line += 1
@@ -48,7 +48,7 @@ pub fn parse(file: [u8]) -> LabelMap fails BadLine {
 
   rules.sort_by_int(numbered => numbered.rule.first)
 
-  var map = LabelMap(), previous_line = 0
+  var map = SortedMap(), previous_line = 0
   for numbered in rules {
     // In this order, a rule that's refused begins inside the one before it.
     if not map.append(numbered.rule) {

@@ -1,7 +1,7 @@
 // The two-level table. A label's high bits choose an entry of the top array, which names a page,
 // and its low bits choose an action in that page.
 import ./actions { Action, Label, drop, label_count }
-import ./label_map { LabelMap, Rule }
+import ./sorted_map { SortedMap, Rule }
 
 // With 8 low bits, the top array takes 8 KB, so it stays in the first-level cache, and a label that
 // has no neighbors costs only a 1 KB page.
@@ -56,7 +56,7 @@ pub fn PageTable.sharing(self) -> Sharing {
   }
 }
 
-pub fn compile(map: LabelMap) -> PageTable {
+pub fn compile(map: SortedMap) -> PageTable {
   // The table agrees with the reference on every label.
   tested claim every label in 0..1 << 20 { result.lookup(label) == map.lookup(label) }
 
@@ -78,7 +78,7 @@ pub fn compile(map: LabelMap) -> PageTable {
   PageTable { top, actions }
 }
 
-spec fn is_page_of(map: LabelMap, high: Int, page: Page) -> Bool {
+spec fn is_page_of(map: SortedMap, high: Int, page: Page) -> Bool {
   every low in 0..page_size { is_action_of(map.rules, high * page_size + low, page[low]) }
 }
 
@@ -89,7 +89,7 @@ spec fn is_action_of(rules: [Rule], label: Int, action: Action) -> Bool {
   }) and (action == drop or any rule in rules { rule.covers(label) })
 }
 
-fn build_page(map: LabelMap, high: TopIndex) -> Page {
+fn build_page(map: SortedMap, high: TopIndex) -> Page {
   claim is_page_of(map, high, result)
 
   start = high * page_size

@@ -7,7 +7,7 @@ fn PageTable.pages(self) -> List<List<Action>> { @actions.chunks(page_size).map(
 fn PageTable.positions(self) -> List<Int> { List.filled_by(top_size, high => high + @top[high]) }
 
 // The plain version: one action for each label, with no search and no pages.
-fn flat_table(map: LabelMap) -> List<Action> {
+fn flat_table(map: SortedMap) -> List<Action> {
   var actions = List.filled(label_count, drop)
   for rule in map.rules {
     for label in rule.first..=rule.last { actions[label] = rule.action }
@@ -62,7 +62,7 @@ test "pages that differ only in their last action are kept apart" {
 }
 
 test "every page can be different" {
-  var map = LabelMap()
+  var map = SortedMap()
   for high in 0..top_size {
     label = u32(high * page_size)
     expect map.append(Rule { first: label, last: label, action: Action(:swap(label)) })

@@ -2,13 +2,13 @@
 import unicode
 import ./actions { label_count }
 import ./benchmark { Measurement, stream_size }
-import ./label_map { LabelMap }
+import ./sorted_map { SortedMap }
 import ./page_table { PageTable, page_bytes, page_size, top_bytes, top_size }
 
 // What a table would take if it had an action for each label, and shared nothing.
 const flat_bytes = label_count / page_size * page_bytes
 
-pub fn size_text(map: LabelMap, compiled: PageTable) -> Text {
+pub fn size_text(map: SortedMap, compiled: PageTable) -> Text {
   sharing = compiled.sharing()
   stored_bytes = sharing.stored_pages * page_bytes
   total_bytes = top_bytes + stored_bytes

@@ -1,6 +1,6 @@
 // Generated maps, for the tests of several modules.
 import ./actions { Action, label_count }
-import ./label_map { LabelMap, Rule }
+import ./sorted_map { SortedMap, Rule }
 
 // These lengths put the ends of rules on and beside the edges of pages, and of the label space.
 pub table Length | labels: Int {
@@ -24,8 +24,8 @@ pub table Choice | action: Action {
 // The labels after those of the stretch before. They're unmapped if there's no choice.
 pub data Stretch { length: Length, choice: Choice? }
 
-pub fn map_of(stretches: [Stretch]) -> LabelMap {
-  var map = LabelMap(), start = 0
+pub fn map_of(stretches: [Stretch]) -> SortedMap {
+  var map = SortedMap(), start = 0
   for stretch in stretches {
     if start == label_count { break }
     end = min(start + stretch.length.labels, label_count)

@@ -1,7 +1,7 @@
 // The streams of labels that the benchmark looks up.
 import random
 import ./actions { label_count }
-import ./label_map { LabelMap }
+import ./sorted_map { SortedMap }
 
 pub table Pattern | title: Str {
   uniform         | "uniform"
@@ -19,7 +19,7 @@ const mapped_one_in = 20
 // Every label is in one of the two lists, and each list is in order.
 pub type Source { mapped: List<u32>, unmapped: List<u32> }
 
-pub fn Source.new(map: LabelMap) -> Source {
+pub fn Source.new(map: SortedMap) -> Source {
   var mapped = List<u32>(), unmapped = List<u32>(), next = 0
   for rule in map.rules {
     for label in next..rule.first { unmapped.push(u32(label)) }

@@ -9,16 +9,16 @@ pub spec fn Rule.covers(self, label: Int) -> Bool { @first <= label <= @last }
 
 pub fn Rule.size(self) -> Int { Int(@last) - Int(@first) + 1 }
 
-pub type LabelMap { pub readonly rules: List<Rule> = [] }
+pub type SortedMap { pub readonly rules: List<Rule> = [] }
   // The rules are in order, and no two have a label in common.
   claim every i in 0..@rules.size {
     every j in i + 1..@rules.size { @rules[i].last < @rules[j].first }
   }
 
-pub fn LabelMap.new() -> LabelMap { LabelMap {} }
+pub fn SortedMap.new() -> SortedMap { SortedMap {} }
 
 // Adds a rule for labels that are above all of those so far. Returns false if they aren't.
-pub fn LabelMap.append(edit self, rule: Rule) -> Bool {
+pub fn SortedMap.append(edit self, rule: Rule) -> Bool {
   claim result == every earlier in old @rules { earlier.last < rule.first }
   claim @rules == if result { old @rules + [rule] } else { old @rules }
 
@@ -28,7 +28,7 @@ pub fn LabelMap.append(edit self, rule: Rule) -> Bool {
 }
 
 // Returns the action for a value, or none if the value doesn't fit in 20 bits.
-pub fn LabelMap.lookup(self, value: Int) -> Action? {
+pub fn SortedMap.lookup(self, value: Int) -> Action? {
   claim (result is none) == (value < 0 or value >= 1 << 20)
   claim every rule in @rules {
     if rule.covers(value) { result == rule.action }
@@ -47,4 +47,4 @@ pub fn LabelMap.lookup(self, value: Int) -> Action? {
   if @rules.get(at) is some(rule) and rule.first <= label { rule.action } else { drop }
 }
 
-pub fn LabelMap.mapped_count(self) -> Int { @rules.sum(rule => rule.size()) }
+pub fn SortedMap.mapped_count(self) -> Int { @rules.sum(rule => rule.size()) }
