@@ -32,7 +32,7 @@ fn time_compiles(file: cli.File) {
 fn time_lookups(file: cli.File) {
   map = map_file.parse(io.read(file.path()))
   compiled = page_table.compile(map)
-  source = Source(map)
+  source = Source(map.sorted())
   passes = lookups.ceil_div(Pattern.all.size * stream_size)
   var rng = random.new(1)
   for pattern in Pattern.all {

@@ -24,13 +24,22 @@ pub type Action { pub readonly bits: u32 }
 
 pub const drop = Action { bits: 0 }
 
+// A page has the actions of the labels that differ only in their low bits. With 8 of those, a
+// table's top array takes 8 KB, so it stays in the first-level cache, and a label that has no
+// neighbors costs only a 1 KB page.
+pub const page_size = 1 << 8
+pub const top_size = label_count / page_size
+
+pub type Page = [Action; page_size]
+pub type PageNumber = Int where 0 <= it < top_size
+
 pub fn Action.new(operation: Operation) -> Action {
   // Packing loses nothing, so only a drop is ever taken for a drop.
   claim result.operation() == operation
   claim (result == drop) == (operation is :drop)
 
   match operation {
-    :drop => drop
+    :drop => Action { bits: 0 }
     :pop => Action { bits: 1 }
     :swap(label) => Action { bits: (label << kind_bits) | 2 }
     :forward(port) => Action { bits: (port << kind_bits) | 3 }

@@ -2,8 +2,9 @@
 import random
 import extra/timing
 import ./actions { Action }
-import ./sorted_map { SortedMap }
+import ./label_map { LabelMap }
 import ./page_table { PageTable }
+import ./sorted_map { SortedMap }
 import ./streams { Pattern, Source, Stream }
 
 // A stream is far too long for the branch predictor to learn it.
@@ -26,17 +27,20 @@ pub data Measurement {
   is_difference_clear: Bool,  // Whether the gap between the times is more than noise.
 }
 
-pub fn run(map: SortedMap, compiled: PageTable, seed: u64) -> List<Measurement> {
-  source = Source(map)
+pub fn run(map: LabelMap, compiled: PageTable, seed: u64) -> List<Measurement> {
+  sorted = map.sorted()
+  source = Source(sorted)
   var rng = random.new(seed)
-  Pattern.all.map(pattern => measure(map, compiled, source.stream(pattern, stream_size, edit rng)))
+  Pattern.all.map(
+    pattern => measure(sorted, compiled, source.stream(pattern, stream_size, edit rng))
+  )
 }
 
-fn measure(map: SortedMap, compiled: PageTable, stream: Stream) -> Measurement {
+fn measure(sorted: SortedMap, compiled: PageTable, stream: Stream) -> Measurement {
   inputs = timing.inputs([stream.labels[..]])
   report = timing.run(options, (edit bench) => {
     bench.time("table", inputs, labels => checksum(labels, label => compiled.lookup(label)))
-    bench.time("search", inputs, labels => checksum(labels, label => map.lookup(label)))
+    bench.time("search", inputs, labels => checksum(labels, label => sorted.lookup(label)))
   })
 
   [paged, search] = report.cases else panic("two cases were timed")

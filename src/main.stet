@@ -4,7 +4,7 @@ import cli
 import io
 import system
 import ./benchmark
-import ./sorted_map { SortedMap }
+import ./label_map { LabelMap }
 import ./map_file
 import ./page_table
 import ./report
@@ -27,24 +27,24 @@ Bench is cli.Cli { seed as "--seed N" }
 
 type UnusableMap { message: Text }
 
-fn load(file: cli.File) -> SortedMap fails UnusableMap {
+fn load(file: cli.File) -> LabelMap fails UnusableMap {
   contents = io.read(file.path()) catch e { fail UnusableMap { message: e.unquoted() } }
   map_file.parse(contents) catch e { fail UnusableMap { message: "{file.text()}: {e}" } }
 }
 
-fn bench(map: SortedMap, seed: u64) -> u8 {
+fn bench(map: LabelMap, seed: u64) -> u8 {
   compiled = page_table.compile(map)
   Console.print("{report.size_text(map, compiled)}\n")
   Console.print(report.speed_text(benchmark.run(map, compiled, seed)))
   0
 }
 
-fn print_size(map: SortedMap) -> u8 {
+fn print_size(map: LabelMap) -> u8 {
   Console.print(report.size_text(map, page_table.compile(map)))
   0
 }
 
-fn look_up(map: SortedMap, values: [Int]) -> u8 {
+fn look_up(map: LabelMap, values: [Int]) -> u8 {
   compiled = page_table.compile(map)
   var exit_code: u8 = 0
   for value in values {

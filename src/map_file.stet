@@ -7,6 +7,7 @@
 must only panic explicitly
 
 import ./actions { Action, Label, Port, label_count, port_count }
+import ./label_map { Builder, LabelMap }
 import ./sorted_map { SortedMap, Rule }
 
 pub type Problem =
@@ -34,15 +35,31 @@ pub BadLine is Shown {
   }
 }
 
+// The rules may come in any order.
+pub fn parse(file: [u8]) -> LabelMap fails BadLine {
+  if try_parse(file) is some(map) { return map }
+  _ = plain_parse(file)
+  panic("the plain reader refuses every file that the fast one does")
+}
+
+// Returns none for a bad file. It keeps no line numbers, so it's for `plain_parse` to say why.
+fn try_parse(file: [u8]) -> LabelMap? {
+  var builder = Builder()
+  for text in file.split('\n') {
+    found = parse_line(text) catch _ { return none }
+    if found is some(rule) { builder.add(rule) }
+  }
+
+  builder.finish()
+}
+
 data NumberedRule { line: Int, rule: Rule }
 
-// The rules may come in any order.
-pub fn parse(file: [u8]) -> SortedMap fails BadLine {
+pub fn plain_parse(file: [u8]) -> SortedMap fails BadLine {
   var rules = List<NumberedRule>(), line = 0
   for text in file.split('\n') {
     line += 1
-    (content, _) = text.cut('#')
-    found = parse_line(content) catch problem { fail BadLine { line, problem } }
+    found = parse_line(text) catch problem { fail BadLine { line, problem } }
     if found is some(rule) { rules.push(NumberedRule { line, rule }) }
   }
 
@@ -64,7 +81,8 @@ pub fn parse(file: [u8]) -> SortedMap fails BadLine {
 }
 
 // Returns none for a blank line.
-fn parse_line(content: [u8]) -> Rule? fails Problem {
+fn parse_line(text: [u8]) -> Rule? fails Problem {
+  (content, _) = text.cut('#')
   var words = content.words()
   (first_digits, last_digits) = (try words.next()).cut('-')
   first = parse_label(first_digits)

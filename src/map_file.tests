@@ -10,7 +10,7 @@ fn refusal(file: Str) -> Text? {
 
 test "each kind of line, in any order" {
   map = parse("# edge router\n300 forward 7\r\n\n\t100-199  swap 2000 # core\n16 pop#x\n400 drop")
-  expect map.rules == [
+  expect map.sorted().rules == [
     Rule { first: 16, last: 16, action: Action(:pop) },
     Rule { first: 100, last: 199, action: Action(:swap(2000)) },
     Rule { first: 300, last: 300, action: Action(:forward(7)) },
@@ -19,7 +19,7 @@ test "each kind of line, in any order" {
 }
 
 test "a file with no rules is an empty map" {
-  expect parse(each("", "\n \n", "# 16 pop")).rules.is_empty()
+  expect parse(each("", "\n \n", "# 16 pop")).sorted().rules.is_empty()
 }
 
 test "the largest numbers are accepted" {
@@ -65,7 +65,7 @@ test "a file is refused exactly when two of its ranges meet" (ends: List<(Small,
 
 test "any rule reads back as it was written" (label: Label, operation: Operation) {
   action = Action(operation)
-  expect parse("{label} {action}").rules == [Rule { first: label, last: label, action }]
+  expect parse("{label} {action}").sorted().rules == [Rule { first: label, last: label, action }]
 }
 
 test "a map reads back from its lines in any order" (stretches: List<Stretch>, seed: u8) {
@@ -73,5 +73,5 @@ test "a map reads back from its lines in any order" (stretches: List<Stretch>, s
   var lines = map.rules.map(rule => "{rule.first}-{rule.last} {rule.action}")
   var rng = random.new(seed)
   rng.shuffle(edit lines)
-  expect parse(lines.join("\n")).rules == map.rules
+  expect parse(lines.join("\n")).sorted().rules == map.rules
 }

@@ -1,18 +1,10 @@
 // The two-level table. A label's high bits choose an entry of the top array, which names a page,
 // and its low bits choose an action in that page.
-import ./actions { Action, Label, drop, label_count }
-import ./sorted_map { SortedMap, Rule }
-
-// With 8 low bits, the top array takes 8 KB, so it stays in the first-level cache, and a label that
-// has no neighbors costs only a 1 KB page.
-pub const page_size = 1 << 8
-pub const top_size = label_count / page_size
+import ./actions { Action, Label, Page, drop, page_size, top_size }
+import ./label_map { LabelMap }
 
 pub const top_bytes = top_size * 2
 pub const page_bytes = page_size * 4
-
-type Page = [Action; page_size]
-type TopIndex = Int where 0 <= it < top_size
 
 // The unmapped parts of the label space point to an ordinary page of drops, so a lookup needs no
 // test for them.
@@ -56,55 +48,65 @@ pub fn PageTable.sharing(self) -> Sharing {
   }
 }
 
-pub fn compile(map: SortedMap) -> PageTable {
-  // The table agrees with the reference on every label.
-  tested claim every label in 0..1 << 20 { result.lookup(label) == map.lookup(label) }
+pub fn compile(map: LabelMap) -> PageTable {
+  // The table agrees with the map on every label.
+  tested claim every label in 0..1 << 20 { result.lookup(label) == map.action(u32(label)) }
 
   // A label that isn't in the map is dropped.
   tested claim every label in 0..1 << 20 {
-    if not any rule in map.rules { rule.covers(label) } { result.lookup(label) == drop }
+    if not map.has(u32(label)) { result.lookup(label) == drop }
   }
 
   tested claim never panics
 
-  var top = [i16(0); top_size], actions = List<Action>(), positions = Map<Page, Int>()
+  var top = [i16(0); top_size], actions = List<Action>(), digests = List<u32>()
+  var page = [drop; page_size], position = 0
   for high in 0..top_size {
-    page = build_page(map, high)
-    position = positions.get_or_insert(page, actions.size / page_size)
-    if position == actions.size / page_size { actions.extend(page) }
+    // Most pages are the same as the one before.
+    if high == 0 or not map.is_same_page(high, high - 1) {
+      map.fill_page(high, edit page)
+      position = store(page, edit actions, edit digests)
+    }
+
     top[high] = i16(position - high)
   }
 
   PageTable { top, actions }
 }
 
-spec fn is_page_of(map: SortedMap, high: Int, page: Page) -> Bool {
-  every low in 0..page_size { is_action_of(map.rules, high * page_size + low, page[low]) }
-}
-
-// Whether the action is that of the rule that covers the label, or a drop if none does.
-spec fn is_action_of(rules: [Rule], label: Int, action: Action) -> Bool {
-  (every rule in rules {
-    if rule.covers(label) { action == rule.action }
-  }) and (action == drop or any rule in rules { rule.covers(label) })
-}
-
-fn build_page(map: SortedMap, high: TopIndex) -> Page {
-  claim is_page_of(map, high, result)
-
-  start = high * page_size
-  end = start + page_size
-  var page = [drop; page_size]
-  for at in map.rules.partition_point(rule => rule.last < start)..map.rules.size {
-    // The page is right for the rules before this one.
-    invariant every low in 0..page_size { is_action_of(map.rules[..at], start + low, page[low]) }
-
-    rule = map.rules[at]
-    if rule.first >= end { break }
-    from = max(Int(rule.first), start) - start
-    to = min(Int(rule.last) + 1, end) - start
-    page[from..to].fill(rule.action)
+// Returns the page's position among the stored ones, and adds it if it's new. There are at most
+// 4,096 digests, so a scan with vectors takes about as long as working out one of them.
+fn store(page: Page, edit actions: List<Action>, edit digests: List<u32>) -> Int {
+  digest = digest_of(page)
+  var position: Size = 0
+  while find_digest(digests[position..], digest) is some(distance) {
+    position += distance
+    if actions.chunk(position, page_size) == page { return position }
+    position += 1
   }
 
-  page
+  actions.extend(page)
+  digests.push(digest)
+  digests.size - 1
 }
+
+simd fn find_digest(digests: [u32], digest: u32) -> Int? {
+  for at, other in digests {
+    if other == digest { return at }
+  }
+
+  none
+}
+
+// Each action is mixed with its place, so that pages with the same actions in another order differ.
+simd fn digest_of(page: Page) -> u32 {
+  var digest = u32(0)
+  for low in 0..page_size {
+    mixed = (page[low].bits ^ place_keys[low]) *% 0x85eb_ca6b
+    digest = digest +% ((mixed ^ (mixed >> 15)) *% 0xc2b2_ae35)
+  }
+
+  digest
+}
+
+const place_keys = List.filled_by(page_size, low => u32(low) *% 0x9e37_79b9)

@@ -1,5 +1,7 @@
-import ./map_file { parse }
-import ./sample_maps { Stretch, map_of }
+import ./actions { label_count }
+import ./map_file { parse, plain_parse }
+import ./sample_maps { Stretch, label_map_of, map_of }
+import ./sorted_map { Rule, SortedMap }
 
 fn PageTable.pages(self) -> List<List<Action>> { @actions.chunks(page_size).map(page => copy page) }
 
@@ -17,14 +19,14 @@ fn flat_table(map: SortedMap) -> List<Action> {
 }
 
 test "every label gets the map's action, from both the table and the reference" {
-  map = parse(
-    each(
-      "",
-      "0-1048575 pop",
-      "0 pop\n255-256 swap 9\n511 forward 1\n512 drop\n1000-70000 forward 2\n1048575 swap 0",
-    )
+  file = each(
+    "",
+    "0-1048575 pop",
+    "0 pop\n255-256 swap 9\n511 forward 1\n512 drop\n1000-70000 forward 2\n1048575 swap 0",
+    "1-1000 swap 1\n1001-2047 swap 2\n2048-9000 forward 253\n9001-9999 forward 252",
   )
-  compiled = compile(map)
+  map = plain_parse(file)
+  compiled = compile(parse(file))
   for label, action in flat_table(map) {
     expect compiled.lookup(label) == action and map.lookup(label) == action
   }
@@ -32,7 +34,7 @@ test "every label gets the map's action, from both the table and the reference" 
 
 test "the table agrees with the reference around the ends of each rule" (stretches: List<Stretch>) {
   map = map_of(stretches)
-  compiled = compile(map)
+  compiled = compile(label_map_of(map.rules))
   for rule in map.rules {
     for distance in [-256, -1, 0, 1, 256] {
       for value in [rule.first + distance, rule.last + distance] {
@@ -68,7 +70,7 @@ test "every page can be different" {
     expect map.append(Rule { first: label, last: label, action: Action(:swap(label)) })
   }
 
-  compiled = compile(map)
+  compiled = compile(label_map_of(map.rules))
   expect compiled.sharing()
     == Sharing { stored_pages: 4096, shared_pages: 0, entries_that_share: 0 }
   for rule in map.rules { expect compiled.lookup(rule.first) == rule.action }
@@ -81,4 +83,12 @@ test "a page counts as shared from its second top entry on" {
     == Sharing { stored_pages: 2, shared_pages: 1, entries_that_share: 4095 }
   expect compile(parse("0 pop\n512 pop")).sharing()
     == Sharing { stored_pages: 2, shared_pages: 2, entries_that_share: 4096 }
+}
+
+test "pages whose digests are equal are still told apart" {
+  (first, second) = ([drop; page_size], [Action(:pop); page_size])
+  var actions = first.list(), digests: List<u32> = [digest_of(second)]
+  expect store(second, edit actions, edit digests) == 1
+  expect store(second, edit actions, edit digests) == 1
+  expect actions == first.list() + second.list()
 }

@@ -1,20 +1,20 @@
 // The reports, as text with no final newline.
 import unicode
-import ./actions { label_count }
+import ./actions { label_count, page_size, top_size }
 import ./benchmark { Measurement, stream_size }
-import ./sorted_map { SortedMap }
-import ./page_table { PageTable, page_bytes, page_size, top_bytes, top_size }
+import ./label_map { LabelMap }
+import ./page_table { PageTable, page_bytes, top_bytes }
 
 // What a table would take if it had an action for each label, and shared nothing.
 const flat_bytes = label_count / page_size * page_bytes
 
-pub fn size_text(map: SortedMap, compiled: PageTable) -> Text {
+pub fn size_text(map: LabelMap, compiled: PageTable) -> Text {
   sharing = compiled.sharing()
   stored_bytes = sharing.stored_pages * page_bytes
   total_bytes = top_bytes + stored_bytes
 
-  rules = map.rules.size.with_noun("rule")
-  labels = map.mapped_count().with_noun("label")
+  rules = map.rule_count.with_noun("rule")
+  labels = map.mapped_count.with_noun("label")
   stored = sharing.stored_pages.with_commas()
   shared = sharing.shared_pages.with_commas()
   of_flat = percent(total_bytes, flat_bytes)

@@ -1,5 +1,6 @@
 // Generated maps, for the tests of several modules.
 import ./actions { Action, label_count }
+import ./label_map { Builder, LabelMap }
 import ./sorted_map { SortedMap, Rule }
 
 // These lengths put the ends of rules on and beside the edges of pages, and of the label space.
@@ -37,4 +38,10 @@ pub fn map_of(stretches: [Stretch]) -> SortedMap {
   }
 
   map
+}
+
+pub fn label_map_of(rules: [Rule]) -> LabelMap {
+  var builder = Builder()
+  for rule in rules { builder.add(rule) }
+  builder.finish() else panic("the rules don't overlap")
 }

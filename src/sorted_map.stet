@@ -46,5 +46,3 @@ pub fn SortedMap.lookup(self, value: Int) -> Action? {
   at = @rules.partition_point(rule => rule.last < label)
   if @rules.get(at) is some(rule) and rule.first <= label { rule.action } else { drop }
 }
-
-pub fn SortedMap.mapped_count(self) -> Int { @rules.sum(rule => rule.size()) }

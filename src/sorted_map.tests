@@ -6,7 +6,7 @@ test "a rule covers both of its ends, and nothing beside them" {
   var map = SortedMap()
   expect map.append(Rule { first: 10, last: 12, action: pop })
   expect [9, 10, 12, 13].map(value => map.lookup(value)) == [drop, pop, pop, drop]
-  expect map.mapped_count() == 3
+  expect map.rules[0].size() == 3
 }
 
 test "an empty map drops every label" (label: Label) { expect SortedMap().lookup(label) == drop }

@@ -6,7 +6,7 @@ fn is_in_two_ranges(label: u32) -> Bool { label is 1000..=1999 | 500_000..=500_9
 
 fn stream_of(file: Str, pattern: Pattern, seed: Int = 1) -> Stream {
   var rng = random.new(seed)
-  Source(parse(file)).stream(pattern, 10_000, edit rng)
+  Source(parse(file).sorted()).stream(pattern, 10_000, edit rng)
 }
 
 test "a uniform stream is spread over the mapped labels" {

@@ -1,0 +1,188 @@
+// The operator's map as it's read: a byte for each label. Rules can come in any order with no sort,
+// and a megabyte stays in the second-level cache, which four bytes for each label wouldn't.
+import masks
+import ./actions { Action, Label, Page, PageNumber, drop, label_count, page_size, top_size }
+import ./sorted_map { Rule, SortedMap }
+
+// A label's byte. From `first_port` on, it forwards to a port. An action that has no code of its
+// own is `long`, and is kept in full in a page beside the codes.
+pub type Code = u8
+
+pub const unmapped: Code = 0
+pub const long: Code = 1
+pub const pop: Code = 2
+pub const first_port: Code = 3
+pub const coded_ports = 256 - Int(first_port)
+
+fn code_of(action: Action) -> Code {
+  match action.operation() {
+    :pop => pop
+    :forward(port) if port < coded_ports => u8(port + first_port)
+    else => long
+  }
+}
+
+inline fn decode(code: Code, long_action: Action) -> Action {
+  if code >= first_port {
+    Action(:forward(code - first_port))
+  } else if code == pop {
+    Action(:pop)
+  } else if code == long {
+    long_action
+  } else {
+    Action(:drop)  // The constant would be read from memory, which keeps a loop from using vectors.
+  }
+}
+
+// This takes slices, since a loop of a fixed length would be unrolled and not vectorized.
+simd fn decode_all(codes: [Code], long_actions: [Action], edit actions: [Action]) {
+  require long_actions.size == codes.size, actions.size == codes.size
+
+  for at, code in codes { actions[at] = decode(code, long_actions[at]) }
+}
+
+data Range { first: Label, last: Label }
+
+// Each page of labels has a slot, which is the position of its long actions. Slot 0 is all drops.
+pub type LabelMap {
+  codes: List<Code>,
+  slots: [u16; top_size],
+  long_pages: List<Page>,
+  ranges: List<Range>,  // The rules that have more than one label, in any order.
+  pub readonly rule_count: Int,
+  pub readonly mapped_count: Int,
+} where codes.size == label_count and every slot in slots { slot < long_pages.size }
+
+pub fn LabelMap.has(self, label: Label) -> Bool { @codes[label] != unmapped }
+
+pub fn LabelMap.action(self, label: Label) -> Action {
+  tested claim @has(label) or result == drop
+
+  decode(@codes[label], @long_pages[@slots[label / page_size]][label % page_size])
+}
+
+pub fn LabelMap.fill_page(self, high: PageNumber, edit page: Page) {
+  tested claim every low in 0..page_size { page[low] == @action(u32(high * page_size + low)) }
+
+  decode_all(@codes.chunk(high, page_size), @long_pages[@slots[high]], edit page)
+}
+
+// A quick test that two pages have the same actions. It may be false even if they do.
+pub fn LabelMap.is_same_page(self, high: PageNumber, other: PageNumber) -> Bool {
+  @slots[high] == @slots[other] and @codes.chunk(high, page_size) == @codes.chunk(other, page_size)
+}
+
+// Returns the rules that the map was built from, in order.
+pub fn LabelMap.sorted(self) -> SortedMap {
+  ranges = @ranges.sorted_by(range => range.first)
+  var sorted = SortedMap(), next_range = 0, from: Size = 0
+  while @next_mapped(from) is some(first) {
+    var last = first
+    if ranges.get(next_range) is some(range) and range.first == first {
+      last = range.last
+      next_range += 1
+    }
+
+    if not sorted.append(Rule { first, last, action: @action(first) }) {
+      panic("each rule begins after the one before")
+    }
+
+    from = last + 1
+  }
+
+  sorted
+}
+
+// Returns the first mapped label that's at or above `from`.
+pub fn LabelMap.next_mapped(self, from: Size) -> Label? {
+  var at = from
+  while at < label_count {
+    if @codes[at] != unmapped { return u32(at) }
+    at += if @codes.le64(at) == 0 { 8 } else { 1 }
+  }
+
+  none
+}
+
+// Takes rules without looking at what they overwrite. A label that's mapped twice shows at the end,
+// when fewer labels are mapped than the rules add up to.
+pub type Builder {
+  codes: List<Code>,
+  slots: [u16; top_size] = [0; top_size],
+  long_pages: List<Page> = [[drop; page_size]],
+  ranges: List<Range> = [],
+  rule_count: Int = 0,
+  claimed_count: Int = 0,
+} where codes.size == label_count
+
+pub fn Builder.new() -> Builder { Builder { codes: List.filled(label_count, unmapped) } }
+
+pub fn Builder.add(edit self, rule: Rule) {
+  @rule_count += 1
+  @claimed_count += rule.size()
+
+  // The map is already sure to be refused, and each further range could cost a megabyte of writes.
+  if @claimed_count > label_count { return }
+
+  code = code_of(rule.action)
+  is_long = code == long and rule.action != drop
+  if rule.first == rule.last {
+    @codes[rule.first] = code
+    if is_long { @set_long(rule.first, rule.action) }
+  } else {
+    @ranges.push(Range { first: rule.first, last: rule.last })
+    @codes[rule.first..rule.last + 1].fill(code)
+    if is_long { @fill_long(rule) }
+  }
+}
+
+inline fn Builder.set_long(edit self, label: Label, action: Action) {
+  slot = @own_slot(label / page_size)
+  @long_pages[slot][label % page_size] = action
+}
+
+fn Builder.fill_long(edit self, rule: Rule) {
+  // The pages that the rule covers whole share a slot. Only an overlap could write to it again.
+  var shared_slot: u16? = none
+  for high in Int(rule.first) / page_size..Int(rule.last) / page_size + 1 {
+    start = high * page_size
+    from = max(Int(rule.first) - start, 0)
+    to = min(Int(rule.last) + 1 - start, page_size)
+    is_whole = to - from == page_size
+    if is_whole and shared_slot is some(slot) {
+      @slots[high] = slot
+      continue
+    }
+
+    slot = @own_slot(high)
+    @long_pages[slot][from..to].fill(rule.action)
+    if is_whole { shared_slot = slot }
+  }
+}
+
+inline fn Builder.own_slot(edit self, high: PageNumber) -> u16 {
+  if @slots[high] == 0 {
+    @slots[high] = u16(@long_pages.size)
+    @long_pages.push([drop; page_size])
+  }
+
+  @slots[high]
+}
+
+// Returns none if a label was mapped twice.
+pub fn Builder.finish(take self) -> LabelMap? {
+  Builder { codes, slots, long_pages, ranges, rule_count, claimed_count } = take self
+  if count_mapped(codes) != claimed_count { return none }
+  LabelMap { codes, slots, long_pages, ranges, rule_count, mapped_count: claimed_count }
+}
+
+simd fn count_mapped(codes: [Code]) -> Int {
+  require codes.size == label_count
+
+  var count = 0
+  for block in 0..label_count / 64 {
+    count += masks.bitmask_x64(k => codes[block * 64 + k] != unmapped).count_ones()
+  }
+
+  count
+}
