@@ -104,6 +104,14 @@ pub fn LabelMap.next_mapped(self, from: Size) -> Label? {
   none
 }
 
+// A rule for one label, as the label above its code. One whose code is `unmapped` is no rule.
+pub type Entry = u32 where it < label_count << 8
+
+pub data Single { label: Label, action: Action }
+
+// The rules of a piece of a file. Each `long` entry has its action in `longs`.
+pub data Batch { entries: List<Entry> = [], longs: List<Single> = [], rules: List<Rule> = [] }
+
 // Takes rules without looking at what they overwrite. A label that's mapped twice shows at the end,
 // when fewer labels are mapped than the rules add up to.
 pub type Builder {
@@ -116,6 +124,27 @@ pub type Builder {
 } where codes.size == label_count
 
 pub fn Builder.new() -> Builder { Builder { codes: List.filled(label_count, unmapped) } }
+
+pub fn Builder.add_batch(edit self, batch: Batch) {
+  count = set_codes(batch.entries, edit @codes)
+  @rule_count += count
+  @claimed_count += count
+  for single in batch.longs { @set_long(single.label, single.action) }
+  for rule in batch.rules { @add(rule) }
+}
+
+// Returns how many of the entries are rules.
+fn set_codes(entries: [Entry], edit codes: [Code]) -> Int {
+  require codes.size == label_count
+
+  var count = entries.size
+  for entry in entries {
+    code = u8.wrap(entry)
+    if code == unmapped { count -= 1 } else { codes[entry >> 8] = code }
+  }
+
+  count
+}
 
 pub fn Builder.add(edit self, rule: Rule) {
   @rule_count += 1

@@ -7,7 +7,8 @@
 must only panic explicitly
 
 import ./actions { Action, Label, Port, label_count, port_count }
-import ./label_map { Builder, LabelMap }
+import ./common_lines { Window }
+import ./label_map { Batch, Builder, LabelMap }
 import ./sorted_map { SortedMap, Rule }
 
 pub type Problem =
@@ -44,13 +45,16 @@ pub fn parse(file: [u8]) -> LabelMap fails BadLine {
 
 // Returns none for a bad file. It keeps no line numbers, so it's for `plain_parse` to say why.
 fn try_parse(file: [u8]) -> LabelMap? {
-  var builder = Builder()
-  for text in file.split('\n') {
-    found = parse_line(text) catch _ { return none }
-    if found is some(rule) { builder.add(rule) }
-  }
-
+  var builder = Builder(), window = Window(), batch = Batch {}
+  parse_lines(file, edit window, edit batch) catch _ { return none }
+  builder.add_batch(batch)
   builder.finish()
+}
+
+fn parse_lines(lines: [u8], edit window: Window, edit batch: Batch) fails Problem {
+  window.read_lines(lines, edit batch, (line, edit found) => {
+    if parse_line(line) is some(rule) { found.rules.push(rule) }
+  })
 }
 
 data NumberedRule { line: Int, rule: Rule }

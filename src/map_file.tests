@@ -1,4 +1,5 @@
 import random
+import sim
 import ./actions { Operation }
 import ./sample_maps { Stretch, map_of }
 
@@ -74,4 +75,83 @@ test "a map reads back from its lines in any order" (stretches: List<Stretch>, s
   var rng = random.new(seed)
   rng.shuffle(edit lines)
   expect parse(lines.join("\n")).sorted().rules == map.rules
+}
+
+// What a reader makes of a file: its rules, or the message with which it's refused.
+fn outcome(read_rules: fn() -> List<Rule> fails BadLine) -> (List<Rule>, Text) {
+  (read_rules(), "") catch e { ([], "{e}") }
+}
+
+// This tries the fast reader by itself too, since `parse` would hide a good file that it refused.
+fn expect_same_as_plain(file: [u8]) {
+  plain = outcome(() => plain_parse(file).rules)
+  expect (try_parse(file) is none) == (plain.1 != "")
+  expect outcome(() => parse(file).sorted().rules) == plain
+}
+
+fn any_number() -> Text {
+  number = sim.one_of([Sim.below(10), 250 + Sim.below(8), Sim.below(1 << 20), 1_048_575])
+  number.zero_pad(sim.one_of([1, 1, 1, 7, 8, 17]))
+}
+
+fn any_line(label: Int) -> Text {
+  gap = sim.one_of([" ", " ", " ", " ", "  ", "\t"])
+  labels =
+    sim.one_of(["{label}", "{label}", label.zero_pad(7), label.zero_pad(8), "{label}-{label + 2}"])
+  action = sim.one_of(["pop", "drop", "swap {any_number()}", "forward {any_number()}"])
+  "{labels}{gap}{action}{sim.one_of(["", "", "", "\r", " ", " # 1 pop", "\n"])}\n"
+}
+
+test "the fast reader agrees with the plain one on generated files" (size: u8) {
+  step = sim.one_of([2, 3, 4000])
+  var lines = List.filled_by(size, at => any_line(at * step)), rng = random.new(size)
+  rng.shuffle(edit lines)
+  expect_same_as_plain(lines.join(""))
+}
+
+fn batch_of(lines: [u8]) -> Batch? {
+  var window = Window(), batch = Batch {}
+  parse_lines(lines, edit window, edit batch) catch _ { return none }
+  batch
+}
+
+// Returns a batch's rules without building a map, which is too slow to do for every damaged line.
+fn rules_of(batch: Batch) -> List<Rule> {
+  var rules = copy batch.rules, longs = batch.longs.reversed()
+  for entry in batch.entries.filter(entry => entry != 0) {
+    action = match u8.wrap(entry) {
+      1 => (longs.pop() else panic("each long entry has an action")).action
+      2 => Action(:pop)
+      else => Action(:forward((entry & 0xff) - 3))
+    }
+
+    rules.push(Rule { first: entry >> 8, last: entry >> 8, action })
+  }
+
+  rules
+}
+
+test "a common line with a byte changed, added or removed is read as the plain reader has it" {
+  line = each("7 pop", "1048575 pop\r", "12 swap 1048575", "1 forward 2", "345 forward 1234567\r")
+  for at in 0..=line.size {
+    (before, after) = (line.bytes[..at], line.bytes[at..])
+    rest = after[min(1, after.size)..]
+    var damaged = [concat([before, rest])].list()
+    for byte in concat(["0169/: \t\r#-pdo", [u8(0), 0x10, 0x8a, 0xa0, 0xb1, 0xff]]) {
+      damaged.extend([concat([before, [byte], after]), concat([before, [byte], rest])])
+    }
+
+    for text in damaged {
+      plain: List<Rule>? = plain_parse(text).rules catch _ { none }
+      expect batch_of(concat(["# 1 forward 1\n", text, "\n"])).map(rules_of) == plain
+    }
+  }
+}
+
+test "a file of several pieces is read whole, and a mistake in its last piece is found" {
+  lines = List.filled_by(
+    12_000,
+    at => "{at * 40_503 % 65_536} {["pop", "swap {at}", "forward {at % 300}"][at % 3]}",
+  )
+  expect_same_as_plain(lines.join("\n") + each("", "\n", "\n0 pop\n", "\n70000 push\n"))
 }

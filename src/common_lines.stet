@@ -1,0 +1,261 @@
+// Reads the commonest kinds of line with vectors, a line in each lane:
+//
+//     LABEL pop
+//     LABEL swap LABEL
+//     LABEL forward PORT
+//
+// They have single spaces and numbers of up to seven digits, and end with LF or CR LF. Every other
+// line is handed to the caller, so nothing here decides that a line is bad.
+//
+// Such a line is known by its length, its first 8 bytes and its last 16. Those are held in u64s,
+// with the earliest byte lowest.
+import hint
+import masks
+import ./actions { Action, label_count }
+import ./label_map { Batch, Entry, Single, coded_ports, first_port, long, pop, unmapped }
+
+// The text is taken a window at a time, so that each step finds the last one's results in the
+// first-level cache. A margin on each side lets a short line's 8 or 16 bytes run over its ends.
+const window_size = 4096
+const margin = 32
+const padded_size = window_size + 2 * margin
+const max_lines = 512
+
+type Offset = u32 where it <= window_size + 1
+type LineCount = Int where 0 <= it <= max_lines
+
+// A line's kind, in a form that a lane can hold.
+const other_line = 0
+const pop_line = 1
+const swap_line = 2
+const forward_line = 3
+
+// Line i begins at `starts[i]`, and has item i of each of the other arrays.
+pub type Window {
+  starts: [Offset; max_lines + 1] = [0; max_lines + 1],
+  heads: [u64; max_lines + 1] = [0; max_lines + 1],
+  middles: [u64; max_lines] = [0; max_lines],
+  tails: [u64; max_lines] = [0; max_lines],
+  label_digits: [u8; max_lines * 8] = [0; max_lines * 8],
+  operand_digits: [u8; max_lines * 8] = [0; max_lines * 8],
+  kinds: [u32; max_lines] = [0; max_lines],
+  operands: [u32; max_lines] = [0; max_lines],
+  entries: [Entry; max_lines] = [0; max_lines],
+}
+
+pub fn Window.new() -> Window { Window {} }
+
+// Adds the rules of the common lines to `batch`, and calls `other` with each of the rest.
+pub inline fn Window.read_lines<E>(
+  edit self,
+  text: [u8],
+  edit batch: Batch,
+  other: fn([u8], edit Batch) fails E,
+) {
+  var at: Size = 0
+  while at < text.size {
+    rest = text[at..]
+    count = @read(text, at)
+    if count == 0 {
+      // This line is longer than a window, or it's the last and has no LF.
+      end = rest.find_or_end('\n')
+      other(rest[..end], edit batch)
+      at += end + 1
+      continue
+    }
+
+    batch.entries.extend(@entries[..count])
+    for group in 0..count.ceil_div(64) {
+      var uncoded = @uncoded_lines(group, count)
+      while uncoded != 0 {
+        line = group * 64 + masks.first_set_bit(uncoded)
+        uncoded = masks.clear_first_set_bit(uncoded)
+        if @long_single(line) is some(single) {
+          batch.longs.push(single)
+        } else {
+          other(rest[@starts[line]..@starts[line + 1] - 1], edit batch)
+        }
+      }
+    }
+
+    at += @starts[count]
+  }
+}
+
+// Works out the entries of the whole lines in the window that begins at `at`, and returns their
+// number.
+fn Window.read(edit self, text: [u8], at: Size) -> LineCount {
+  require at < text.size
+
+  if margin <= at and at + window_size + margin <= text.size {
+    return @read_padded(text[at - margin..at + window_size + margin], window_size)
+  }
+
+  shown = text[at..].first_items(window_size)
+  var padded = [u8(0); padded_size]
+  padded[margin..margin + shown.size].copy_from(shown)
+  @read_padded(padded, shown.size)
+}
+
+fn Window.read_padded(edit self, padded: [u8], size: Size) -> LineCount {
+  require padded.size == padded_size, size <= window_size
+
+  count = @find_lines(padded, size)
+  @fetch_ends(padded, count)
+  @match_lines(count)
+  @make_entries(count)
+  count
+}
+
+// Most blocks of 64 bytes have up to five lines. Five starts are always stored, which is quicker
+// than a branch on how many there are, and the next block overwrites those that were too many.
+simd fn Window.find_lines(edit self, padded: [u8], size: Size) -> LineCount {
+  require padded.size == padded_size, size <= window_size
+
+  var count: LineCount = 0
+  for block in 0..(size + 63) / 64 {
+    if count > max_lines - 64 { break }
+    base = block * 64
+    var ends = masks.bitmask_x64(k => padded[margin + base + k] == '\n')
+    found = ends.count_ones()
+    for k in 0..5 {
+      @starts[count + k + 1] = u32(base + ends.trailing_zeros() + 1)
+      ends &= ends -% 1
+    }
+
+    for k in 5..found {
+      @starts[count + k + 1] = u32(base + ends.trailing_zeros() + 1)
+      ends &= ends -% 1
+    }
+
+    count += found
+  }
+
+  count
+}
+
+fn Window.fetch_ends(edit self, padded: [u8], count: LineCount) {
+  require padded.size == padded_size
+
+  hint.no_inline()
+  @heads[0] = padded.load_le64(margin)
+  for line in 0..count {
+    next = margin + Int(@starts[line + 1])
+    @middles[line] = padded.load_le64(next - 17)
+    @tails[line] = padded.load_le64(next - 9)
+    @heads[line + 1] = padded.load_le64(next)
+  }
+}
+
+const each_byte: u64 = 0x0101_0101_0101_0101
+const zeros = each_byte * '0'
+
+// Each word is in the highest bytes of its u64.
+const forward_word = "forward ".load_le64(0)
+const swap_word = "swap ".load_le64_padded()
+const pop_word = "pop".load_le64_padded()
+
+// Sets the top bit of each byte that's above 9.
+inline fn non_digits(values: u64) -> u64 {
+  (((values & (each_byte * 0x7f)) +% (each_byte * 0x76)) | values) & (each_byte * 0x80)
+}
+
+// Finds each line's kind, and its two numbers as eight digits each. The digits are counted from
+// each end of the line. Eight of them count as none, which makes it some other kind of line.
+simd fn Window.match_lines(edit self, count: LineCount) {
+  for group in 0..(count + 7) / 8 {
+    var kinds = [u64(0); 8]
+    for k in 0..8 {
+      line = group * 8 + k
+      head = @heads[line] ^ zeros
+      stops = non_digits(head)
+      label_bits = u64(64 - ((stops -% 1) & ~stops).leading_zeros()) & 56
+      has_label = (label_bits != 0) & ((head >> Int(label_bits)) & 0xff == ' ' ^ '0')
+      @label_digits.store_le64(line * 8, head <<% Int((64 -% label_bits) & 63))
+
+      has_cr = @tails[line] >> 56 == '\r'
+      tail = if has_cr { (@tails[line] <<% 8) | (@middles[line] >> 56) } else { @tails[line] }
+      middle = if has_cr { @middles[line] <<% 8 } else { @middles[line] }
+      operand_bits = u64(non_digits(tail ^ zeros).leading_zeros()) & 56
+      rest_bits = Int(63 - operand_bits)
+      @operand_digits.store_le64(line * 8, (tail ^ zeros) & (~u64(1) <<% rest_bits))
+
+      // The word is in the 8 bytes before the operand, and has to fill the line from the space on.
+      word = ((middle >> 1) >> rest_bits) | (tail <<% Int(operand_bits))
+      line_bits = u64(@starts[line + 1] -% @starts[line] -% 2) <<% 3
+      word_bits = line_bits -% label_bits -% operand_bits -% if has_cr { 8 } else { 0 }
+      is_forward = (word_bits == 64) & (word == forward_word)
+      is_swap = (word_bits == 40) & (word >> 24 == swap_word)
+      is_pop = (word_bits == 24) & (word >> 40 == pop_word)
+      kind: u64 = if operand_bits == 0 {
+        if is_pop { pop_line } else { other_line }
+      } else {
+        if is_forward { forward_line } else if is_swap { swap_line } else { other_line }
+      }
+
+      kinds[k] = if has_label { kind } else { other_line }
+    }
+
+    for k in 0..8 { @kinds[group * 8 + k] = u32.wrap(kinds[k]) }
+  }
+}
+
+// Turns 16 rows of eight digits into numbers, by joining neighbors three times.
+inline fn numbers_of(digits: [u8]) -> [u32; 16] {
+  require digits.size == 128
+
+  var twos = [u16(0); 64], fours = [u32(0); 32], eights = [u32(0); 16]
+  for k in 0..64 { twos[k] = (digits.load_le16(2 * k) *% (10 * 256 + 1)) >> 8 }
+  for k in 0..32 { fours[k] = u32(twos[2 * k]) * 100 + u32(twos[2 * k + 1]) }
+  for k in 0..16 { eights[k] = fours[2 * k] *% 10_000 +% fours[2 * k + 1] }
+  eights
+}
+
+// A line that isn't a common one, or has a number out of range, gets an entry that's `unmapped`.
+simd fn Window.make_entries(edit self, count: LineCount) {
+  for group in 0..(count + 15) / 16 {
+    labels = numbers_of(@label_digits[group * 128..group * 128 + 128])
+    operands = numbers_of(@operand_digits[group * 128..group * 128 + 128])
+    for k in 0..16 {
+      line = group * 16 + k
+      kind = @kinds[line]
+      is_coded_port = (kind == forward_line) & (operands[k] < coded_ports)
+      code = if is_coded_port {
+        operands[k] +% first_port
+      } else if kind == pop_line {
+        u32(pop)
+      } else {
+        u32(long)
+      }
+
+      is_in_range = (labels[k] < label_count) & ((kind != swap_line) | (operands[k] < label_count))
+      @operands[line] = operands[k]
+      @entries[line] = if (kind != other_line) & is_in_range {
+        (labels[k] <<% 8) | code
+      } else {
+        u32(unmapped)
+      }
+    }
+  }
+}
+
+// Returns a bit for each of 64 lines, which is set if the line's entry isn't all there is to say.
+simd fn Window.uncoded_lines(self, group: Size, count: LineCount) -> u64 {
+  require group * 64 < count
+
+  found = masks.bitmask_x64(k => @entries[group * 64 + k] & 0xff <= long)
+  found & (~u64(0) >> max(group * 64 + 64 - count, 0))
+}
+
+inline fn Window.long_single(self, line: Int) -> Single? {
+  entry = @entries[line]
+  if entry & 0xff != long { return none }
+  operand = @operands[line]
+  action = if @kinds[line] == swap_line {
+    Action(:swap(operand))
+  } else {
+    Action(:forward(operand))
+  }
+
+  Single { label: entry >> 8, action }
+}
