@@ -2,10 +2,9 @@
 // makes two billion lookups on one core. Answers go to standard output, and times to standard
 // error.
 import cli
-import io
 import random
 import /src/benchmark { checksum, stream_size }
-import /src/map_file
+import /src/map_loader
 import /src/page_table
 import /src/report
 import /src/streams { Pattern, Source }
@@ -21,7 +20,7 @@ fn time_compiles(file: cli.File) {
   start = Clock.monotonic()
   var size = ""
   for _ in 0..compiles_per_map {
-    map = map_file.parse(io.read(file.path()))
+    map = map_loader.read(file.path())
     size = report.size_text(map, page_table.compile(map))
   }
 
@@ -30,7 +29,7 @@ fn time_compiles(file: cli.File) {
 }
 
 fn time_lookups(file: cli.File) {
-  map = map_file.parse(io.read(file.path()))
+  map = map_loader.read(file.path())
   compiled = page_table.compile(map)
   source = Source(map.sorted())
   passes = lookups.ceil_div(Pattern.all.size * stream_size)

@@ -112,6 +112,19 @@ pub data Single { label: Label, action: Action }
 // The rules of a piece of a file. Each `long` entry has its action in `longs`.
 pub data Batch { entries: List<Entry> = [], longs: List<Single> = [], rules: List<Rule> = [] }
 
+pub fn Batch.with_room(lines: Size) -> Batch {
+  var batch = Batch {}
+  batch.entries.reserve(lines)
+  batch.longs.reserve(lines)
+  batch
+}
+
+pub fn Batch.clear(edit self) {
+  @entries.clear()
+  @longs.clear()
+  @rules.clear()
+}
+
 // Takes rules without looking at what they overwrite. A label that's mapped twice shows at the end,
 // when fewer labels are mapped than the rules add up to.
 pub type Builder {
@@ -123,7 +136,13 @@ pub type Builder {
   claimed_count: Int = 0,
 } where codes.size == label_count
 
-pub fn Builder.new() -> Builder { Builder { codes: List.filled(label_count, unmapped) } }
+pub fn Builder.new() -> Builder {
+  var builder = Builder { codes: List.filled(label_count, unmapped) }
+
+  // Room that's never used costs no memory, whereas growing would leave the old copies in the heap.
+  builder.long_pages.reserve_exact(top_size)
+  builder
+}
 
 pub fn Builder.add_batch(edit self, batch: Batch) {
   count = set_codes(batch.entries, edit @codes)

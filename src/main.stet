@@ -5,7 +5,8 @@ import io
 import system
 import ./benchmark
 import ./label_map { LabelMap }
-import ./map_file
+import ./map_file { BadLine }
+import ./map_loader
 import ./page_table
 import ./report
 
@@ -28,8 +29,12 @@ Bench is cli.Cli { seed as "--seed N" }
 type UnusableMap { message: Text }
 
 fn load(file: cli.File) -> LabelMap fails UnusableMap {
-  contents = io.read(file.path()) catch e { fail UnusableMap { message: e.unquoted() } }
-  map_file.parse(contents) catch e { fail UnusableMap { message: "{file.text()}: {e}" } }
+  map_loader.read(file.path()) catch e {
+    match e {
+      io.Error(error) => fail UnusableMap { message: error.unquoted() }
+      BadLine(bad) => fail UnusableMap { message: "{file.text()}: {bad}" }
+    }
+  }
 }
 
 fn bench(map: LabelMap, seed: u64) -> u8 {

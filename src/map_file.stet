@@ -37,10 +37,13 @@ pub BadLine is Shown {
 }
 
 // The rules may come in any order.
-pub fn parse(file: [u8]) -> LabelMap fails BadLine {
-  if try_parse(file) is some(map) { return map }
-  _ = plain_parse(file)
-  panic("the plain reader refuses every file that the fast one does")
+pub fn parse(file: [u8]) -> LabelMap fails BadLine { try_parse(file) else parse_slowly(file) }
+
+pub fn parse_slowly(file: [u8]) -> LabelMap fails BadLine {
+  rules = plain_parse(file).rules
+  var builder = Builder()
+  for rule in rules { builder.add(rule) }
+  builder.finish() else panic("a sorted map's rules don't overlap")
 }
 
 // Returns none for a bad file. It keeps no line numbers, so it's for `plain_parse` to say why.
@@ -51,7 +54,7 @@ fn try_parse(file: [u8]) -> LabelMap? {
   builder.finish()
 }
 
-fn parse_lines(lines: [u8], edit window: Window, edit batch: Batch) fails Problem {
+pub fn parse_lines(lines: [u8], edit window: Window, edit batch: Batch) fails Problem {
   window.read_lines(lines, edit batch, (line, edit found) => {
     if parse_line(line) is some(rule) { found.rules.push(rule) }
   })
