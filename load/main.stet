@@ -4,8 +4,9 @@
 import cli
 import random
 import /src/benchmark { checksum, stream_size }
+import /src/label_map { LabelMap }
 import /src/map_loader
-import /src/page_table
+import /src/page_table { PageTable }
 import /src/report
 import /src/streams { Pattern, Source }
 
@@ -28,10 +29,10 @@ fn time_compiles(file: cli.File) {
   Console.print(size)
 }
 
+fn table_and_source(map: LabelMap) -> (PageTable, Source) { (page_table.compile(map), Source(map)) }
+
 fn time_lookups(file: cli.File) {
-  map = map_loader.read(file.path())
-  compiled = page_table.compile(map)
-  source = Source(map.sorted())
+  (compiled, source) = table_and_source(map_loader.read(file.path()))
   passes = lookups.ceil_div(Pattern.all.size * stream_size)
   var rng = random.new(1)
   for pattern in Pattern.all {

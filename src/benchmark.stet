@@ -29,7 +29,7 @@ pub data Measurement {
 
 pub fn run(map: LabelMap, compiled: PageTable, seed: u64) -> List<Measurement> {
   sorted = map.sorted()
-  source = Source(sorted)
+  source = Source(map)
   var rng = random.new(seed)
   Pattern.all.map(
     pattern => measure(sorted, compiled, source.stream(pattern, stream_size, edit rng))

@@ -55,6 +55,13 @@ pub type LabelMap {
 
 pub fn LabelMap.has(self, label: Label) -> Bool { @codes[label] != unmapped }
 
+pub const block_count = label_count / 64
+
+pub type Block = Int where 0 <= it < block_count
+
+// Returns a bit for each of the block's 64 labels, which is set if the label is mapped.
+pub simd fn LabelMap.mapped_bits(self, block: Block) -> u64 { mapped_bits(@codes, block) }
+
 pub fn LabelMap.action(self, label: Label) -> Action {
   tested claim @has(label) or result == drop
 
@@ -228,9 +235,12 @@ simd fn count_mapped(codes: [Code]) -> Int {
   require codes.size == label_count
 
   var count = 0
-  for block in 0..label_count / 64 {
-    count += masks.bitmask_x64(k => codes[block * 64 + k] != unmapped).count_ones()
-  }
-
+  for block in 0..block_count { count += mapped_bits(codes, block).count_ones() }
   count
+}
+
+inline fn mapped_bits(codes: [Code], block: Block) -> u64 {
+  require codes.size == label_count
+
+  masks.bitmask_x64(k => codes[block * 64 + k] != unmapped)
 }

@@ -1,4 +1,4 @@
-import ./map_file { parse }
+import ./map_file { parse, plain_parse }
 
 const two_ranges = "1000-1999 pop\n500000-500999 drop"
 
@@ -6,7 +6,7 @@ fn is_in_two_ranges(label: u32) -> Bool { label is 1000..=1999 | 500_000..=500_9
 
 fn stream_of(file: Str, pattern: Pattern, seed: Int = 1) -> Stream {
   var rng = random.new(seed)
-  Source(parse(file).sorted()).stream(pattern, 10_000, edit rng)
+  Source(parse(file)).stream(pattern, 10_000, edit rng)
 }
 
 test "a uniform stream is spread over the mapped labels" {
@@ -45,4 +45,48 @@ test "the seed decides the stream" {
   pattern = each(Pattern.all)
   expect stream_of(two_ranges, pattern, 7) == stream_of(two_ranges, pattern, 7)
   expect stream_of(two_ranges, pattern, 7) != stream_of(two_ranges, pattern, 8)
+}
+
+// The plain version: draws from a list of the mapped labels and a list of the others.
+fn plain_stream(file: Str, pattern: Pattern, seed: Int) -> Stream {
+  var mapped = List<u32>(), unmapped = List<u32>(), next = 0
+  for rule in plain_parse(file).rules {
+    for label in next..rule.first { unmapped.push(u32(label)) }
+    for label in rule.first..=rule.last { mapped.push(u32(label)) }
+    next = Int(rule.last) + 1
+  }
+
+  for label in next..label_count { unmapped.push(u32(label)) }
+  hits = if mapped.is_empty() { unmapped[..] } else { mapped[..] }
+  misses = if unmapped.is_empty() { mapped[..] } else { unmapped[..] }
+
+  var rng = random.new(seed), labels = List<u32>(), cluster = hits
+  for at in 0..10_000 {
+    if pattern is :clustered and at % 256 == 0 {
+      size = min(32, hits.size)
+      start = rng.below(hits.size - size + 1)
+      cluster = hits[start..start + size]
+    }
+
+    choices = match pattern {
+      :uniform => hits
+      :clustered => cluster
+      :mostly_unmapped => if rng.below(20) == 0 { hits } else { misses }
+    }
+
+    labels.push(choices[rng.below(choices.size)])
+  }
+
+  mapped_count = labels.count(label => {
+    mapped.get(mapped.partition_point(other => other < label)) == label
+  })
+
+  Stream { pattern, labels, mapped_count }
+}
+
+test "a stream has the labels that the plain version draws" {
+  scattered = List.filled_by(700, at => "{at * at + at % 3} pop").join("\n")
+  file = each("", "0-1048575 pop", "0 pop\n1048575 drop", "1-62 pop\n65-1048574 drop", scattered)
+  pattern = each(Pattern.all)
+  expect stream_of(file, pattern, 3) == plain_stream(file, pattern, 3)
 }
