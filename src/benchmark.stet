@@ -13,10 +13,8 @@ pub const stream_size = 1 << 18
 // A round makes whole passes over a stream, and a pass of the search can take tens of milliseconds.
 const options = timing.Options { rounds: 10 }
 
-// A pass takes a cache line of labels at a time, and fetches ahead, so that little of the time is
-// the loop's own.
+// A pass takes this many labels in each turn of its loop, so that little of the time is the loop's.
 const batch_size = 16
-const prefetch_distance = 256
 
 // The times are medians, for one lookup.
 pub data Measurement {
@@ -60,7 +58,6 @@ pub inline fn checksum(labels: [u32], lookup: fn(u32) -> Action?) -> u32 {
 
   var sum = u32(0), at: Size = 0
   while at + batch_size <= labels.size {
-    labels.prefetch(at + prefetch_distance)
     for k in 0..batch_size { sum = sum +% action_bits(lookup(labels[at + k])) }
     at += batch_size
   }

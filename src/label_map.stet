@@ -23,11 +23,12 @@ fn code_of(action: Action) -> Code {
 }
 
 inline fn decode(code: Code, long_action: Action) -> Action {
-  if code >= first_port {
-    Action(:forward(code - first_port))
-  } else if code == pop {
+  wide = u32(code)  // Vector code is shorter if all its lanes have one width.
+  if wide >= first_port {
+    Action(:forward(wide - first_port))
+  } else if wide == pop {
     Action(:pop)
-  } else if code == long {
+  } else if wide == long {
     long_action
   } else {
     Action(:drop)  // The constant would be read from memory, which keeps a loop from using vectors.

@@ -61,6 +61,7 @@ pub fn compile(map: LabelMap) -> PageTable {
 
   var top = [i16(0); top_size], actions = List<Action>(), digests = List<u32>()
   var page = [drop; page_size], position = 0
+  actions.reserve_exact(top_size * page_size)  // Only the part that's used takes memory.
   for high in 0..top_size {
     // Most pages are the same as the one before.
     if high == 0 or not map.is_same_page(high, high - 1) {
