@@ -15,6 +15,8 @@ pub const first_port: Code = 3
 pub const coded_ports = 256 - Int(first_port)
 
 fn code_of(action: Action) -> Code {
+  claim result != unmapped and decode(result, action) == action
+
   match action.operation() {
     :pop => pop
     :forward(port) if port < coded_ports => u8(port + first_port)
@@ -64,31 +66,53 @@ pub type Block = Int where 0 <= it < block_count
 pub simd fn LabelMap.mapped_bits(self, block: Block) -> u64 { mapped_bits(@codes, block) }
 
 pub fn LabelMap.action(self, label: Label) -> Action {
-  tested claim @has(label) or result == drop
+  claim @has(label) or result == drop
 
   decode(@codes[label], @long_pages[@slots[label / page_size]][label % page_size])
 }
 
 pub fn LabelMap.fill_page(self, high: PageNumber, edit page: Page) {
-  tested claim every low in 0..page_size { page[low] == @action(u32(high * page_size + low)) }
+  claim every low in 0..page_size { page[low] == @action(u32(high * page_size + low)) }
 
   decode_all(@codes.chunk(high, page_size), @long_pages[@slots[high]], edit page)
 }
 
 // A quick test that two pages have the same actions. It may be false even if they do.
 pub fn LabelMap.is_same_page(self, high: PageNumber, other: PageNumber) -> Bool {
+  claim if result {
+    every low in 0..page_size {
+      @action(u32(high * page_size + low)) == @action(u32(other * page_size + low))
+    }
+  }
+
   @slots[high] == @slots[other] and @codes.chunk(high, page_size) == @codes.chunk(other, page_size)
 }
 
 // Returns the rules that the map was built from, in order.
 pub fn LabelMap.sorted(self) -> SortedMap {
+  // The binary search gives each label the map's action.
+  claim every label in 0..1 << 20 { result.lookup(label) == @action(u32(label)) }
+
   ranges = @ranges.sorted_by(range => range.first)
   var sorted = SortedMap(), next_range = 0, from: Size = 0
   while @next_mapped(from) is some(first) {
+    invariant every rule in sorted.rules {
+      rule.last < from and every label in rule.first..=rule.last { @action(label) == rule.action }
+    }
+
+    invariant every label in 0..min(from, label_count) {
+      if @has(u32(label)) {
+        any rule in sorted.rules { rule.covers(label) }
+      }
+    }
+
     var last = first
     if ranges.get(next_range) is some(range) and range.first == first {
       last = range.last
       next_range += 1
+
+      // Building the map is only tested, so the claim above rests on this check.
+      if not @is_one_action(first, last) { panic("a range's labels have its action") }
     }
 
     if not sorted.append(Rule { first, last, action: @action(first) }) {
@@ -101,8 +125,21 @@ pub fn LabelMap.sorted(self) -> SortedMap {
   sorted
 }
 
+fn LabelMap.is_one_action(self, first: Label, last: Label) -> Bool {
+  claim result == every label in first..=last { @action(label) == @action(first) }
+
+  for label in first..=last {
+    if @action(label) != @action(first) { return false }
+  }
+
+  true
+}
+
 // Returns the first mapped label that's at or above `from`.
-pub fn LabelMap.next_mapped(self, from: Size) -> Label? {
+fn LabelMap.next_mapped(self, from: Size) -> Label? {
+  claim if result is some(label) { from <= label and @has(label) }
+  claim every label in from..(result else label_count) { not @has(u32(label)) }
+
   var at = from
   while at < label_count {
     if @codes[at] != unmapped { return u32(at) }

@@ -17,7 +17,7 @@ pub type PageTable { top: [i16; top_size], actions: List<Action> }
     0 <= high + top[high] and (high + top[high] + 1) * page_size <= actions.size
   }
   // No two stored pages have the same contents.
-  tested claim every i in 0..@page_count() {
+  claim every i in 0..@page_count() {
     every j in 0..i { @actions.chunk(i, page_size) != @actions.chunk(j, page_size) }
   }
 
@@ -50,19 +50,26 @@ pub fn PageTable.sharing(self) -> Sharing {
 
 pub fn compile(map: LabelMap) -> PageTable {
   // The table agrees with the map on every label.
-  tested claim every label in 0..1 << 20 { result.lookup(label) == map.action(u32(label)) }
+  claim every label in 0..1 << 20 { result.lookup(label) == map.action(u32(label)) }
 
   // A label that isn't in the map is dropped.
-  tested claim every label in 0..1 << 20 {
+  claim every label in 0..1 << 20 {
     if not map.has(u32(label)) { result.lookup(label) == drop }
   }
 
-  tested claim never panics
+  claim never panics
 
   var top = [i16(0); top_size], actions = List<Action>(), digests = List<u32>()
   var page = [drop; page_size], position = 0
   actions.reserve_exact(top_size * page_size)  // Only the part that's used takes memory.
   for high in 0..top_size {
+    invariant is_store(actions, digests) and digests.size <= high
+    invariant high == 0 or position == high - 1 + top[high - 1]
+    invariant every done in 0..high { 0 <= done + top[done] < digests.size }
+    invariant every label in 0..high * page_size {
+      actions[Int(top[label / page_size]) * page_size + label] == map.action(u32(label))
+    }
+
     // Most pages are the same as the one before.
     if high == 0 or not map.is_same_page(high, high - 1) {
       map.fill_page(high, edit page)
@@ -75,12 +82,35 @@ pub fn compile(map: LabelMap) -> PageTable {
   PageTable { top, actions }
 }
 
+// The table agrees with the reference on every value.
+pub proof fn agrees_with_search(map: LabelMap, value: Int) {
+  claim if map.sorted() returns sorted { compile(map).lookup(value) == sorted.lookup(value) }
+}
+
+// Each stored page has its digest, and no two are the same.
+spec fn is_store(actions: [Action], digests: [u32]) -> Bool {
+  actions.size == digests.size * page_size
+    and (every i in 0..digests.size { digests[i] == digest_of(actions.chunk(i, page_size)) })
+    and every i in 0..digests.size {
+      every j in 0..i { actions.chunk(i, page_size) != actions.chunk(j, page_size) }
+    }
+}
+
 // Returns the page's position among the stored ones, and adds it if it's new. There are at most
 // 4,096 digests, so a scan with vectors takes about as long as working out one of them.
 fn store(page: Page, edit actions: List<Action>, edit digests: List<u32>) -> Int {
+  require actions.size == digests.size * page_size
+  claim if is_store(old actions, old digests) { is_store(actions, digests) }
+  claim actions == old actions or actions == old actions + page[..]
+  claim actions.size == digests.size * page_size
+  claim 0 <= result < digests.size and actions.chunk(result, page_size) == page
+
   digest = digest_of(page)
   var position: Size = 0
   while find_digest(digests[position..], digest) is some(distance) {
+    invariant position <= digests.size
+    invariant every i in 0..position { digests[i] != digest or actions.chunk(i, page_size) != page }
+
     position += distance
     if actions.chunk(position, page_size) == page { return position }
     position += 1
@@ -92,6 +122,8 @@ fn store(page: Page, edit actions: List<Action>, edit digests: List<u32>) -> Int
 }
 
 simd fn find_digest(digests: [u32], digest: u32) -> Int? {
+  claim result == digests.find(digest)
+
   for at, other in digests {
     if other == digest { return at }
   }
@@ -100,7 +132,9 @@ simd fn find_digest(digests: [u32], digest: u32) -> Int? {
 }
 
 // Each action is mixed with its place, so that pages with the same actions in another order differ.
-simd fn digest_of(page: Page) -> u32 {
+simd fn digest_of(page: [Action]) -> u32 {
+  require page.size == page_size
+
   var digest = u32(0)
   for low in 0..page_size {
     mixed = (page[low].bits ^ place_keys[low]) *% 0x85eb_ca6b
