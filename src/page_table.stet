@@ -63,6 +63,7 @@ pub fn compile(map: LabelMap) -> PageTable {
   var page = [drop; page_size], position = 0
   actions.reserve_exact(top_size * page_size)  // Only the part that's used takes memory.
   for high in 0..top_size {
+    // The pages so far are all different, and give each label below this page its action.
     invariant is_store(actions, digests) and digests.size <= high
     invariant high == 0 or position == high - 1 + top[high - 1]
     invariant every done in 0..high { 0 <= done + top[done] < digests.size }
@@ -108,7 +109,6 @@ fn store(page: Page, edit actions: List<Action>, edit digests: List<u32>) -> Int
   digest = digest_of(page)
   var position: Size = 0
   while find_digest(digests[position..], digest) is some(distance) {
-    invariant position <= digests.size
     invariant every i in 0..position { digests[i] != digest or actions.chunk(i, page_size) != page }
 
     position += distance
