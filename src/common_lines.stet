@@ -9,7 +9,6 @@
 //
 // Such a line is known by its length, its first 8 bytes and its last 16. Those are held in u64s,
 // with the earliest byte lowest.
-import hint
 import masks
 import ./actions { Action, label_count }
 import ./label_map { Batch, Entry, Single, coded_ports, first_port, long, pop, unmapped }
@@ -137,7 +136,6 @@ simd fn Window.find_lines(edit self, padded: [u8], size: Size) -> LineCount {
 fn Window.fetch_ends(edit self, padded: [u8], count: LineCount) {
   require padded.size == padded_size
 
-  hint.no_inline()
   @heads[0] = padded.load_le64(margin)
   for line in 0..count {
     next = margin + Int(@starts[line + 1])
