@@ -14,9 +14,9 @@ Build it with `stet build -o tmp/labeltable`.
 
     Median time per lookup, over 262,144 labels:
     stream           mapped    table  binary search  speedup
-    uniform          100.0%  1.05 ns        5.79 ns     5.5x
-    clustered        100.0%  1.09 ns        5.97 ns     5.5x
-    mostly-unmapped    5.0%  1.06 ns       17.05 ns    16.1x
+    uniform          100.0%  0.71 ns        5.80 ns     8.2x
+    clustered        100.0%  0.79 ns        6.11 ns     7.7x
+    mostly-unmapped    5.0%  0.77 ns       13.67 ns    17.8x
 
     $ tmp/labeltable lookup examples/edge.map 16001 70000 12345 1048576
     16001 swap 17001
@@ -36,12 +36,14 @@ Each line has a label, or a range that includes both its ends, and then an actio
 
 Numbers are decimal. A label is from 0 to 1,048,575, and a port from 0 to 1,073,741,823. A bad line, or a label that's mapped twice, refuses the whole file, and the message gives the line.
 
+A file of over 128 KB is read in pieces on all cores, or on as many as `STET_CORES` says. A line is read fastest if it pops, swaps or forwards one label, with single spaces and no comment.
+
 ## The benchmark
 - **uniform** draws evenly from the labels in the map.
 - **clustered** comes in bursts of 256, each drawn from 32 neighboring mapped labels.
 - **mostly-unmapped** draws 95% of its labels from those that aren't in the map.
 
-`--seed N` chooses other streams. The search has one item for each line of the map, so a range counts once. Lookups don't wait for each other, so the times measure throughput and not latency. With a line for each of the 2^20 labels, reading and compiling took 0.2 s and 70 MB, and a uniform lookup took about 5 ns, against 600 ns for the search.
+`--seed N` chooses other streams. The search has one item for each line of the map, so a range counts once. Lookups don't wait for each other, so the times measure throughput and not latency. With a line for each of the 2^20 labels, reading and compiling took 27 ms and 14 MB, and a uniform lookup took about 3 ns, against 750 ns for the search.
 
 ## The load that it's tuned for
 load/ reads and compiles a busy router's map of 400,000 lines 100 times, half of them in order and half shuffled. Then it makes two billion lookups on one core, split evenly among the three streams.
@@ -50,13 +52,18 @@ load/ reads and compiles a busy router's map of 400,000 lines 100 times, half of
     $ stet build load/main.stet -o tmp/load
     $ tmp/load tmp/ordered.map tmp/shuffled.map
 
+On four cores it took about 2.6 s and 9 MB. Reading and compiling the map took 3 to 4 ms each time, and the lookups took 2.2 s.
+
 ## What's proved
-For every map, once it has been read:
-- Compiling doesn't panic, and the table gives the same action as the binary search for every label from 0 to 2^20 - 1. That's the action of the rule that covers the label.
-- A label that no rule covers is dropped.
+Reading a map notes an action for each label that it has. For every map, once it has been read:
+- Compiling doesn't panic, and the table gives the noted action for every label from 0 to 2^20 - 1.
+- The binary search gives the same action as the table. For a range, that rests on a check that its labels all have one action, which is made whenever `bench` builds the sorted map.
+- A label for which nothing was noted is dropped.
 - No two stored pages have the same contents.
 - Both lookups reject exactly the values outside 20 bits, and never index out of range or panic.
 - Neither lookup allocates or frees memory.
 
 ## What's only tested
-Reading the map file, the figures in the size report, the streams, the timing and all that's printed. One script looks up every label of the largest map with the built program.
+Reading the map file, which includes noting each rule's action for just its own labels, and refusing a label that's mapped twice. The tests compare that with a plain reader, which sorts the rules.
+
+The figures in the size report, the streams, the timing and all that's printed are also only tested. One script looks up every label of the largest map with the built program, and another runs a map with every kind of line.
