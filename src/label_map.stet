@@ -2,10 +2,11 @@
 // and a megabyte stays in the second-level cache, which four bytes for each label wouldn't.
 import masks
 import ./actions { Action, Label, Page, PageNumber, drop, label_count, page_size, top_size }
+import ./long_actions { LongActions }
 import ./sorted_map { Rule, SortedMap }
 
 // A label's byte. From `first_port` on, it forwards to a port. An action that has no code of its
-// own is `long`, and is kept in full in a page beside the codes.
+// own is `long`, and is kept in full beside the codes.
 pub type Code = u8
 
 pub const unmapped: Code = 0
@@ -46,15 +47,13 @@ simd fn decode_all(codes: [Code], long_actions: [Action], edit actions: [Action]
 
 data Range { first: Label, last: Label }
 
-// Each page of labels has a slot, which is the position of its long actions. Slot 0 is all drops.
 pub type LabelMap {
   codes: List<Code>,
-  slots: [u16; top_size],
-  long_pages: List<Page>,
+  longs: LongActions,
   ranges: List<Range>,  // The rules that have more than one label, in any order.
   pub readonly rule_count: Int,
   pub readonly mapped_count: Int,
-} where codes.size == label_count and every slot in slots { slot < long_pages.size }
+} where codes.size == label_count
 
 pub fn LabelMap.has(self, label: Label) -> Bool { @codes[label] != unmapped }
 
@@ -68,13 +67,13 @@ pub simd fn LabelMap.mapped_bits(self, block: Block) -> u64 { mapped_bits(@codes
 pub fn LabelMap.action(self, label: Label) -> Action {
   claim @has(label) or result == drop
 
-  decode(@codes[label], @long_pages[@slots[label / page_size]][label % page_size])
+  decode(@codes[label], @longs.get(label))
 }
 
 pub fn LabelMap.fill_page(self, high: PageNumber, edit page: Page) {
   claim every low in 0..page_size { page[low] == @action(u32(high * page_size + low)) }
 
-  decode_all(@codes.chunk(high, page_size), @long_pages[@slots[high]], edit page)
+  decode_all(@codes.chunk(high, page_size), @longs.page(high), edit page)
 }
 
 // A quick test that two pages have the same actions. It may be false even if they do.
@@ -85,7 +84,7 @@ pub fn LabelMap.is_same_page(self, high: PageNumber, other: PageNumber) -> Bool 
     }
   }
 
-  @slots[high] == @slots[other] and @codes.chunk(high, page_size) == @codes.chunk(other, page_size)
+  @longs.share_slot(high, other) and @codes.chunk(high, page_size) == @codes.chunk(other, page_size)
 }
 
 // Returns the rules that the map was built from, in order.
@@ -152,7 +151,7 @@ fn LabelMap.next_mapped(self, from: Size) -> Label? {
 // A rule for one label, as the label above its code. One whose code is `unmapped` is no rule.
 pub type Entry = u32 where it < label_count << 8
 
-pub data Single { label: Label, action: Action }
+pub data Single { label: Label, action: Action } where action != drop
 
 // The rules of a piece of a file. Each `long` entry has its action in `longs`.
 pub data Batch { entries: List<Entry> = [], longs: List<Single> = [], rules: List<Rule> = [] }
@@ -174,26 +173,21 @@ pub fn Batch.clear(edit self) {
 // when fewer labels are mapped than the rules add up to.
 pub type Builder {
   codes: List<Code>,
-  slots: [u16; top_size] = [0; top_size],
-  long_pages: List<Page> = [[drop; page_size]],
+  longs: LongActions,
   ranges: List<Range> = [],
   rule_count: Int = 0,
   claimed_count: Int = 0,
 } where codes.size == label_count
 
 pub fn Builder.new() -> Builder {
-  var builder = Builder { codes: List.filled(label_count, unmapped) }
-
-  // Room that's never used costs no memory, whereas growing would leave the old copies in the heap.
-  builder.long_pages.reserve_exact(top_size)
-  builder
+  Builder { codes: List.filled(label_count, unmapped), longs: LongActions() }
 }
 
 pub fn Builder.add_batch(edit self, batch: Batch) {
   count = set_codes(batch.entries, edit @codes)
   @rule_count += count
   @claimed_count += count
-  for single in batch.longs { @set_long(single.label, single.action) }
+  for single in batch.longs { @longs.set(single.label, single.action) }
   for rule in batch.rules { @add(rule) }
 }
 
@@ -221,52 +215,19 @@ pub fn Builder.add(edit self, rule: Rule) {
   is_long = code == long and rule.action != drop
   if rule.first == rule.last {
     @codes[rule.first] = code
-    if is_long { @set_long(rule.first, rule.action) }
+    if is_long { @longs.set(rule.first, rule.action) }
   } else {
     @ranges.push(Range { first: rule.first, last: rule.last })
     @codes[rule.first..rule.last + 1].fill(code)
-    if is_long { @fill_long(rule) }
+    if is_long { @longs.fill(rule) }
   }
-}
-
-inline fn Builder.set_long(edit self, label: Label, action: Action) {
-  slot = @own_slot(label / page_size)
-  @long_pages[slot][label % page_size] = action
-}
-
-fn Builder.fill_long(edit self, rule: Rule) {
-  // The pages that the rule covers whole share a slot. Only an overlap could write to it again.
-  var shared_slot: u16? = none
-  for high in Int(rule.first) / page_size..Int(rule.last) / page_size + 1 {
-    start = high * page_size
-    from = max(Int(rule.first) - start, 0)
-    to = min(Int(rule.last) + 1 - start, page_size)
-    is_whole = to - from == page_size
-    if is_whole and shared_slot is some(slot) {
-      @slots[high] = slot
-      continue
-    }
-
-    slot = @own_slot(high)
-    @long_pages[slot][from..to].fill(rule.action)
-    if is_whole { shared_slot = slot }
-  }
-}
-
-inline fn Builder.own_slot(edit self, high: PageNumber) -> u16 {
-  if @slots[high] == 0 {
-    @slots[high] = u16(@long_pages.size)
-    @long_pages.push([drop; page_size])
-  }
-
-  @slots[high]
 }
 
 // Returns none if a label was mapped twice.
 pub fn Builder.finish(take self) -> LabelMap? {
-  Builder { codes, slots, long_pages, ranges, rule_count, claimed_count } = take self
+  Builder { codes, longs, ranges, rule_count, claimed_count } = take self
   if count_mapped(codes) != claimed_count { return none }
-  LabelMap { codes, slots, long_pages, ranges, rule_count, mapped_count: claimed_count }
+  LabelMap { codes, longs, ranges, rule_count, mapped_count: claimed_count }
 }
 
 simd fn count_mapped(codes: [Code]) -> Int {
