@@ -11,7 +11,8 @@
 // with the earliest byte lowest.
 import masks
 import ./actions { Action, label_count }
-import ./label_map { Batch, Entry, Single, coded_ports, first_port, long, pop, unmapped }
+import ./batches { Batch, Entry, Single }
+import ./codes { coded_ports, first_port, long, pop, unmapped }
 
 // The text is taken a window at a time, so that each step finds the last one's results in the
 // first-level cache. A margin on each side lets a short line's 8 or 16 bytes run over its ends.

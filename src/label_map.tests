@@ -1,5 +1,4 @@
 import random
-import ./actions { Operation }
 import ./sample_maps { Stretch, label_map_of, map_of }
 
 test "a map gives back its rules, in whatever order they came" (
@@ -12,16 +11,6 @@ test "a map gives back its rules, in whatever order they came" (
   map = label_map_of(shuffled)
   expect map.sorted().rules == rules
   expect map.rule_count == rules.size and map.mapped_count == rules.sum(rule => rule.size())
-}
-
-test "every action comes back from its code" (operation: Operation) {
-  action = Action(operation)
-  expect decode(code_of(action), action) == action
-}
-
-test "ports are coded up to the last one that fits" {
-  expect code_of(Action(:forward(252))) == 255
-  expect code_of(Action(:forward(253))) == long
 }
 
 test "rules that overlap are refused, even if they claim more labels than there are" {

@@ -7,8 +7,9 @@
 must only panic explicitly
 
 import ./actions { Action, Label, Port, label_count, port_count }
+import ./batches { Batch }
 import ./common_lines { Window }
-import ./label_map { Batch, Builder, LabelMap }
+import ./label_map { Builder, LabelMap }
 import ./sorted_map { SortedMap, Rule }
 
 pub type Problem =

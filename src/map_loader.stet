@@ -1,8 +1,9 @@
 // Reads a map from a file. A large one is read in pieces on all cores, and is never held whole.
 import cores
 import io
+import ./batches { Batch }
 import ./common_lines { Window }
-import ./label_map { Batch, Builder, LabelMap }
+import ./label_map { Builder, LabelMap }
 import ./map_file { BadLine }
 
 // Each piece is read with the start of the next, to finish its last line.
