@@ -1,14 +1,31 @@
 // Rules on their way from a file's text to a Builder.
 import ./actions { Action, Label, drop, label_count }
+import ./codes { Code, long }
 import ./sorted_map { Rule }
 
 // A rule for one label, as the label above its code. One whose code is `unmapped` is no rule.
 pub type Entry = u32 where it < label_count << 8
 
+pub inline fn entry_label(entry: Entry) -> Label { entry >> 8 }
+
+pub inline fn entry_code(entry: Entry) -> Code { u8.wrap(entry) }
+
+pub spec fn long_labels(entries: [Entry]) -> [Label] {
+  entries.filter(entry => entry_code(entry) == long).map(entry => entry_label(entry))
+}
+
 pub data Single { label: Label, action: Action } where action != drop
 
-// The rules of a piece of a file. Each `long` entry has its action in `longs`.
-pub data Batch { entries: List<Entry> = [], longs: List<Single> = [], rules: List<Rule> = [] }
+// The rules of a piece of a file.
+pub type Batch {
+  pub readonly entries: List<Entry> = [],
+  pub readonly longs: List<Single> = [],
+  pub readonly rules: List<Rule> = [],
+}
+  // Each `long` entry has its action in `longs`, and nothing else is there.
+  claim long_labels(@entries) == @longs.map(single => single.label)
+
+pub fn Batch.new() -> Batch { Batch {} }
 
 pub fn Batch.with_room(lines: Size) -> Batch {
   var batch = Batch {}
@@ -16,6 +33,15 @@ pub fn Batch.with_room(lines: Size) -> Batch {
   batch.longs.reserve(lines)
   batch
 }
+
+pub fn Batch.add_entries(edit self, entries: [Entry], longs: [Single]) {
+  proved require long_labels(entries) == longs.map(single => single.label)
+
+  @entries.extend(entries)
+  @longs.extend(longs)
+}
+
+pub fn Batch.add_rule(edit self, rule: Rule) { @rules.push(rule) }
 
 pub fn Batch.clear(edit self) {
   @entries.clear()

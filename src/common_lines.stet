@@ -11,8 +11,8 @@
 // with the earliest byte lowest.
 import masks
 import ./actions { Action, label_count }
-import ./batches { Batch, Entry, Single }
-import ./codes { coded_ports, first_port, long, pop, unmapped }
+import ./batches { Batch, Entry, Single, entry_code, entry_label, long_labels }
+import ./codes { Code, coded_ports, first_port, long, pop, unmapped }
 
 // The text is taken a window at a time, so that each step finds the last one's results in the
 // first-level cache. A margin on each side lets a short line's 8 or 16 bytes run over its ends.
@@ -30,7 +30,8 @@ const pop_line = 1
 const swap_line = 2
 const forward_line = 3
 
-// Line i begins at `starts[i]`, and has item i of each of the other arrays.
+// Line i begins at `starts[i]`, and has item i of each of the other arrays. `longs` has an item
+// only for each line whose entry is `long`.
 pub type Window {
   starts: [Offset; max_lines + 1] = [0; max_lines + 1],
   heads: [u64; max_lines + 1] = [0; max_lines + 1],
@@ -41,6 +42,7 @@ pub type Window {
   kinds: [u32; max_lines] = [0; max_lines],
   operands: [u32; max_lines] = [0; max_lines],
   entries: [Entry; max_lines] = [0; max_lines],
+  longs: List<Single> = [],
 }
 
 pub fn Window.new() -> Window { Window {} }
@@ -64,17 +66,14 @@ pub inline fn Window.read_lines<E>(
       continue
     }
 
-    batch.entries.extend(@entries[..count])
+    @gather_longs(count)
+    batch.add_entries(@entries[..count], @longs)
     for group in 0..count.ceil_div(64) {
-      var uncoded = @uncoded_lines(group, count)
-      while uncoded != 0 {
-        line = group * 64 + masks.first_set_bit(uncoded)
-        uncoded = masks.clear_first_set_bit(uncoded)
-        if @long_single(line) is some(single) {
-          batch.longs.push(single)
-        } else {
-          other(rest[@starts[line]..@starts[line + 1] - 1], edit batch)
-        }
+      var others = @lines_with(unmapped, group, count)
+      while others != 0 {
+        line = group * 64 + masks.first_set_bit(others)
+        others = masks.clear_first_set_bit(others)
+        other(rest[@starts[line]..@starts[line + 1] - 1], edit batch)
       }
     }
 
@@ -238,17 +237,58 @@ simd fn Window.make_entries(edit self, count: LineCount) {
   }
 }
 
-// Returns a bit for each of 64 lines, which is set if the line's entry isn't all there is to say.
-simd fn Window.uncoded_lines(self, group: Size, count: LineCount) -> u64 {
+// Returns a bit for each of 64 lines, which is set if the line's entry has this code.
+simd fn Window.lines_with(self, code: Code, group: Size, count: LineCount) -> u64 {
   require group * 64 < count
+  claim every k in 0..64 {
+    has_bit(result, k) == (group * 64 + k < count and entry_code(@entries[group * 64 + k]) == code)
+  }
 
-  found = masks.bitmask_x64(k => @entries[group * 64 + k] & 0xff <= long)
+  found = masks.bitmask_x64(k => entry_code(@entries[group * 64 + k]) == code)
   found & (~u64(0) >> max(group * 64 + 64 - count, 0))
 }
 
-inline fn Window.long_single(self, line: Int) -> Single? {
-  entry = @entries[line]
-  if entry & 0xff != long { return none }
+fn Window.gather_longs(edit self, count: LineCount) {
+  claim long_labels(@entries[..count]) == @longs.map(single => single.label)
+
+  @longs.clear()
+  for group in 0..count.ceil_div(64) {
+    invariant long_labels(@entries[..min(group * 64, count)]) == @longs.map(single => single.label)
+
+    var lines = @lines_with(long, group, count)
+    spec var from = group * 64
+    while lines != 0 {
+      invariant group * 64 <= from <= min(group * 64 + 64, count)
+      invariant long_labels(@entries[..from]) == @longs.map(single => single.label)
+      invariant every k in 0..64 {
+        has_bit(lines, k)
+          == (from <= group * 64 + k < count and entry_code(@entries[group * 64 + k]) == long)
+      }
+
+      line = group * 64 + masks.first_set_bit(lines)
+      lines = masks.clear_first_set_bit(lines)
+      proof no_longs_between(@entries, from, line)
+      proof one_more_long(@entries, line)
+      @longs.push(@long_single(line))
+      spec from = line + 1
+    }
+
+    proof no_longs_between(@entries, from, min(group * 64 + 64, count))
+  }
+}
+
+proof fn no_longs_between(entries: [Entry], from: Int, to: Int) {
+  require 0 <= from <= to <= entries.size
+  require every at in from..to { entry_code(entries[at]) != long }
+  claim long_labels(entries[..to]) == long_labels(entries[..from])
+}
+
+proof fn one_more_long(entries: [Entry], at: Int) {
+  require 0 <= at < entries.size and entry_code(entries[at]) == long
+  claim long_labels(entries[..at + 1]) == long_labels(entries[..at]) + [entry_label(entries[at])]
+}
+
+inline fn Window.long_single(self, line: Int) -> Single {
   operand = @operands[line]
   action = if @kinds[line] == swap_line {
     Action(:swap(operand))
@@ -256,5 +296,5 @@ inline fn Window.long_single(self, line: Int) -> Single? {
     Action(:forward(operand))
   }
 
-  Single { label: entry >> 8, action }
+  Single { label: entry_label(@entries[line]), action }
 }

@@ -1,6 +1,6 @@
 // Returns the batch, and the lines that were handed over.
 fn split(text: Str) -> (Batch, List<Text>) {
-  var batch = Batch {}, others = List<Text>(), window = Window()
+  var batch = Batch(), others = List<Text>(), window = Window()
   window.read_lines(text, edit batch, (line, edit _) => others.push(line.utf8_lossy()))
   (batch, others)
 }

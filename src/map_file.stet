@@ -49,7 +49,7 @@ pub fn parse_slowly(file: [u8]) -> LabelMap fails BadLine {
 
 // Returns none for a bad file. It keeps no line numbers, so it's for `plain_parse` to say why.
 fn try_parse(file: [u8]) -> LabelMap? {
-  var builder = Builder(), window = Window(), batch = Batch {}
+  var builder = Builder(), window = Window(), batch = Batch()
   parse_lines(file, edit window, edit batch) catch _ { return none }
   builder.add_batch(batch)
   builder.finish()
@@ -57,7 +57,7 @@ fn try_parse(file: [u8]) -> LabelMap? {
 
 pub fn parse_lines(lines: [u8], edit window: Window, edit batch: Batch) fails Problem {
   window.read_lines(lines, edit batch, (line, edit found) => {
-    if parse_line(line) is some(rule) { found.rules.push(rule) }
+    if parse_line(line) is some(rule) { found.add_rule(rule) }
   })
 }
 

@@ -110,7 +110,7 @@ test "the fast reader agrees with the plain one on generated files" (size: u8) {
 }
 
 fn batch_of(lines: [u8]) -> Batch? {
-  var window = Window(), batch = Batch {}
+  var window = Window(), batch = Batch()
   parse_lines(lines, edit window, edit batch) catch _ { return none }
   batch
 }

@@ -39,7 +39,7 @@ fn SpareBatches.new() -> SpareBatches {
   SpareBatches { batches }
 }
 
-fn SpareBatches.take_one(edit self) -> Batch { @batches.pop() else Batch {} }
+fn SpareBatches.take_one(edit self) -> Batch { @batches.pop() else Batch() }
 
 fn SpareBatches.give_back(edit self, take batch: Batch) {
   batch.clear()
