@@ -64,8 +64,23 @@ pub fn Builder.finish(take self) -> LabelMap? {
 
 simd fn count_mapped(codes: [Code]) -> Int {
   require codes.size == label_count
+  claim result == mapped_in(codes)
 
   var count = 0
-  for block in 0..block_count { count += mapped_bits(codes, block).count_ones() }
+  for block in 0..block_count {
+    invariant count == mapped_in(codes[..block * 64])
+
+    bits = mapped_bits(codes, block)
+    proof ones_are_mapped(bits, codes[block * 64..block * 64 + 64])
+    count += bits.count_ones()
+  }
+
   count
+}
+
+spec fn mapped_in(codes: [Code]) -> Int { codes.count(code => code != unmapped) }
+
+proof fn ones_are_mapped(bits: u64, codes: [Code]) {
+  require codes.size == 64, every k in 0..64 { has_bit(bits, k) == (codes[k] != unmapped) }
+  claim bits.count_ones() == mapped_in(codes)
 }
