@@ -1,7 +1,9 @@
 // Rules on their way from a file's text to a Builder.
+part proofs/batches
+
 import ./actions { Action, Label, drop, label_count }
-import ./codes { Code, long }
-import ./sorted_map { Rule }
+import ./codes { Code, decode, long, unmapped }
+import ./sorted_map { Rule, times_mapped }
 
 // A rule for one label, as the label above its code. One whose code is `unmapped` is no rule.
 pub type Entry = u32 where it < label_count << 8
@@ -24,6 +26,28 @@ pub type Batch {
 }
   // Each `long` entry has its action in `longs`, and nothing else is there.
   claim long_labels(@entries) == @longs.map(single => single.label)
+
+// What a batch stands for.
+pub spec fn Batch.all_rules(self) -> [Rule] { @single_rules() + @rules }
+
+pub spec fn Batch.single_rules(self) -> [Rule] { coded_rules(@entries) + long_rules(@longs) }
+
+pub spec fn coded_rules(entries: [Entry]) -> [Rule] {
+  entries.filter(entry => entry_code(entry) > long).map(entry => entry_rule(entry))
+}
+
+pub spec fn entry_rule(entry: Entry) -> Rule {
+  label = entry_label(entry)
+  Rule { first: label, last: label, action: decode(entry_code(entry), drop) }
+}
+
+pub spec fn long_rules(longs: [Single]) -> [Rule] {
+  longs.map(single => Rule { first: single.label, last: single.label, action: single.action })
+}
+
+pub spec fn times_entered(entries: [Entry], label: Int) -> Int {
+  entries.count(entry => entry_code(entry) != unmapped and entry_label(entry) == label)
+}
 
 pub fn Batch.new() -> Batch { Batch {} }
 

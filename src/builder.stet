@@ -9,40 +9,85 @@ pub type Builder {
   ranges: List<Range> = [],
   rule_count: Int = 0,
   claimed_count: Int = 0,
+  pub readonly rules: ProofOnly<List<Rule>> = proof_only([]),  // All that it has been given.
 } where codes.size == label_count
+  // The counts show whether a label has been mapped twice.
+  claim 0 <= @rule_count <= @claimed_count
+  claim mapped_in(@codes) <= @claimed_count
+  claim (mapped_in(@codes) == @claimed_count) == are_apart(@rules)
+  claim if are_apart(@rules) { marks(@codes, @rules) }
 
 pub fn Builder.new() -> Builder {
+  claim result.rules.is_empty()
+  claim never panics
+
   Builder { codes: List.filled(label_count, unmapped), longs: LongActions() }
 }
 
 pub fn Builder.add_batch(edit self, batch: Batch) {
+  claim @rules == old @rules + batch.all_rules()
+  claim never panics
+
+  @add_singles(batch)
+  spec before = @rules
+  for at, rule in batch.rules {
+    invariant @rules == before + batch.rules[..at]
+
+    @add(rule)
+  }
+}
+
+fn Builder.add_singles(edit self, batch: Batch) {
+  claim @rules == old @rules + batch.single_rules()
+
+  @rules = proof_only(@rules + batch.single_rules())
+  proof times_add_up(old @rules, batch.single_rules())
+  if @claimed_count > label_count { return }
+
+  proof batches.entries_match_rules(batch)
   count = set_codes(batch.entries, edit @codes)
   @rule_count += count
   @claimed_count += count
-  for single in batch.longs { @longs.set(single.label, single.action) }
-  for rule in batch.rules { @add(rule) }
+  set_longs(batch.longs, edit @longs)
+}
+
+fn set_longs(singles: [Single], edit longs: LongActions) {
+  for single in singles { longs.set(single.label, single.action) }
 }
 
 // Returns how many of the entries are rules.
 fn set_codes(entries: [Entry], edit codes: [Code]) -> Int {
   require codes.size == label_count
+  claim result == entries.count(entry => entry_code(entry) != unmapped)
+  claim has_entered(old codes, codes, entries, result)
 
   var count = entries.size
-  for entry in entries {
-    code = u8.wrap(entry)
-    if code == unmapped { count -= 1 } else { codes[entry >> 8] = code }
+  for at, entry in entries {
+    invariant count - (entries.size - at)
+      == entries[..at].count(other => entry_code(other) != unmapped)
+    invariant has_entered(old codes, codes, entries[..at], count - (entries.size - at))
+
+    proof enter_one(old codes, codes, entries[..at], count - (entries.size - at), entry)
+    prove entries[..at + 1] == entries[..at] + [entry]
+    code = entry_code(entry)
+    if code == unmapped { count -= 1 } else { codes[entry_label(entry)] = code }
   }
 
   count
 }
 
 pub fn Builder.add(edit self, rule: Rule) {
-  @rule_count += 1
-  @claimed_count += rule.size()
+  claim @rules == old @rules + [rule]
+  claim never panics
+
+  @rules = proof_only(@rules + [rule])
+  proof times_add_up(old @rules, [rule])
 
   // The map is already sure to be refused, and each further range could cost a megabyte of writes.
   if @claimed_count > label_count { return }
 
+  @rule_count += 1
+  @claimed_count += rule.size()
   code = code_of(rule.action)
   is_long = code == long and rule.action != drop
   if rule.first == rule.last {
@@ -53,11 +98,17 @@ pub fn Builder.add(edit self, rule: Rule) {
     @codes[rule.first..rule.last + 1].fill(code)
     if is_long { @longs.fill(rule) }
   }
+
+  proof count_after_fill(old @codes, @codes, rule)
 }
 
 // Returns none if a label was mapped twice.
 pub fn Builder.finish(take self) -> LabelMap? {
-  Builder { codes, longs, ranges, rule_count, claimed_count } = take self
+  // It refuses exactly the rules that have a label in common.
+  claim (result is not none) == are_apart(@rules)
+  claim never panics
+
+  Builder { codes, longs, ranges, rule_count, claimed_count, rules: _ } = take self
   if count_mapped(codes) != claimed_count { return none }
   LabelMap { codes, longs, ranges, rule_count, mapped_count: claimed_count }
 }
@@ -76,11 +127,4 @@ simd fn count_mapped(codes: [Code]) -> Int {
   }
 
   count
-}
-
-spec fn mapped_in(codes: [Code]) -> Int { codes.count(code => code != unmapped) }
-
-proof fn ones_are_mapped(bits: u64, codes: [Code]) {
-  require codes.size == 64, every k in 0..64 { has_bit(bits, k) == (codes[k] != unmapped) }
-  claim bits.count_ones() == mapped_in(codes)
 }

@@ -1,13 +1,13 @@
 // The operator's map as it's read: a byte for each label. Rules can come in any order with no sort,
 // and a megabyte stays in the second-level cache, which four bytes for each label wouldn't.
-part builder
+part builder, proofs/builder
 
 import masks
 import ./actions { Action, Label, Page, PageNumber, drop, label_count, page_size, top_size }
-import ./batches { Batch, Entry }
+import ./batches { Batch, Entry, Single, entry_code, entry_label, times_entered }
 import ./codes { Code, code_of, decode, long, unmapped }
 import ./long_actions { LongActions }
-import ./sorted_map { Rule, SortedMap }
+import ./sorted_map { Rule, SortedMap, are_apart, times_mapped }
 
 // This takes slices, since a loop of a fixed length would be unrolled and not vectorized.
 simd fn decode_all(codes: [Code], long_actions: [Action], edit actions: [Action]) {

@@ -64,6 +64,22 @@ test "a file is refused exactly when two of its ranges meet" (ends: List<(Small,
   expect (refusal(file) is not none) == has_overlap
 }
 
+// The vectors read the first three, and the plain reader reads the rest.
+table Kind   | text: Str {
+  pop        | "pop"
+  short_port | "forward 1"
+  swap       | "swap 1"
+  drop       | "drop"
+  spaced     | " swap 2"
+}
+
+test "two lines of any kinds are refused exactly when they have a label in common" {
+  (first, second) = (each(Kind.all), each(Kind.all))
+  (labels, has_overlap) = each(("7", true), ("8", false), ("0-7", true), ("8-600", false))
+  file = "7 {first.text}\n{labels} {second.text}\n"
+  expect (try_parse(file) is none) == has_overlap
+}
+
 test "any rule reads back as it was written" (label: Label, operation: Operation) {
   action = Action(operation)
   expect parse("{label} {action}").sorted().rules == [Rule { first: label, last: label, action }]

@@ -9,6 +9,15 @@ pub spec fn Rule.covers(self, label: Int) -> Bool { @first <= label <= @last }
 
 pub fn Rule.size(self) -> Int { Int(@last) - Int(@first) + 1 }
 
+pub spec fn times_mapped(rules: [Rule], label: Int) -> Int {
+  rules.count(rule => rule.covers(label))
+}
+
+// No two of the rules have a label in common.
+pub spec fn are_apart(rules: [Rule]) -> Bool {
+  every label: Label { times_mapped(rules, label) <= 1 }
+}
+
 pub type SortedMap { pub readonly rules: List<Rule> = [] }
   // The rules are in order, and no two have a label in common.
   claim every i in 0..@rules.size {
