@@ -3,7 +3,7 @@ part proofs/batches
 
 import ./actions { Action, Label, drop, label_count }
 import ./codes { Code, decode, long, unmapped }
-import ./sorted_map { Rule, times_mapped }
+import ./sorted_map { Rule, are_apart, times_mapped }
 
 // A rule for one label, as the label above its code. One whose code is `unmapped` is no rule.
 pub type Entry = u32 where it < label_count << 8

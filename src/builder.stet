@@ -15,7 +15,13 @@ pub type Builder {
   claim 0 <= @rule_count <= @claimed_count
   claim mapped_in(@codes) <= @claimed_count
   claim (mapped_in(@codes) == @claimed_count) == are_apart(@rules)
-  claim if are_apart(@rules) { marks(@codes, @rules) }
+  // Until then, each rule is noted for just its own labels.
+  claim if are_apart(@rules) {
+    marks(@codes, @rules) and gives(@codes, @longs, @rules) and are_from(@ranges, @rules)
+  }
+  claim if are_apart(@rules) {
+    @rule_count == @rules.size and @claimed_count == @rules.sum(rule => rule.size())
+  }
 
 pub fn Builder.new() -> Builder {
   claim result.rules.is_empty()
@@ -49,10 +55,21 @@ fn Builder.add_singles(edit self, batch: Batch) {
   @rule_count += count
   @claimed_count += count
   set_longs(batch.longs, edit @longs)
+  prove if are_apart(@rules) { gives(@codes, @longs, @rules) } by {
+    singles_are_given(old self, @codes, @longs, batch)
+  }
+
+  prove batch.single_rules().sum(rule => rule.size()) == count
 }
 
 fn set_longs(singles: [Single], edit longs: LongActions) {
-  for single in singles { longs.set(single.label, single.action) }
+  claim if longs_fit(old longs, singles) { has_set(old longs, longs, singles) }
+
+  for at, single in singles {
+    invariant if longs_fit(old longs, singles) { has_set(old longs, longs, singles[..at]) }
+
+    longs.set(single.label, single.action)
+  }
 }
 
 // Returns how many of the entries are rules.
@@ -100,17 +117,21 @@ pub fn Builder.add(edit self, rule: Rule) {
   }
 
   proof count_after_fill(old @codes, @codes, rule)
+  prove if are_apart(@rules) { gives(@codes, @longs, @rules) } by {
+    rule_is_given(old self, @codes, @longs, rule)
+  }
 }
 
 // Returns none if a label was mapped twice.
 pub fn Builder.finish(take self) -> LabelMap? {
   // It refuses exactly the rules that have a label in common.
   claim (result is not none) == are_apart(@rules)
+  claim if result is some(map) { map.rules == @rules }
   claim never panics
 
-  Builder { codes, longs, ranges, rule_count, claimed_count, rules: _ } = take self
+  Builder { codes, longs, ranges, rule_count, claimed_count, rules } = take self
   if count_mapped(codes) != claimed_count { return none }
-  LabelMap { codes, longs, ranges, rule_count, mapped_count: claimed_count }
+  LabelMap { codes, longs, ranges, rule_count, mapped_count: claimed_count, rules }
 }
 
 simd fn count_mapped(codes: [Code]) -> Int {

@@ -24,7 +24,11 @@ pub type LabelMap {
   ranges: List<Range>,  // The rules that have more than one label, in any order.
   pub readonly rule_count: Int,
   pub readonly mapped_count: Int,
+  pub readonly rules: ProofOnly<List<Rule>>,  // The rules that it was built from.
 } where codes.size == label_count
+  claim are_apart(@rules)
+  claim marks(@codes, @rules) and gives(@codes, @longs, @rules) and are_from(@ranges, @rules)
+  claim @rule_count == @rules.size and @mapped_count == @rules.sum(rule => rule.size())
 
 pub fn LabelMap.has(self, label: Label) -> Bool { @codes[label] != unmapped }
 

@@ -18,6 +18,30 @@ pub spec fn are_apart(rules: [Rule]) -> Bool {
   every label: Label { times_mapped(rules, label) <= 1 }
 }
 
+// That's the same as saying, of any two rules, that one ends before the other begins.
+pub proof fn apart_in_pairs(rules: [Rule]) {
+  claim are_apart(rules) == every j in 0..rules.size {
+    every i in 0..j {
+      rules[i].last < rules[j].first or rules[j].last < rules[i].first
+    }
+  }
+
+  if rules.last() is some(last) {
+    rest = rules[..rules.size - 1]
+    apart_in_pairs(rest)
+    prove rules == rest + [last]
+    prove every label: Label {
+      times_mapped(rules, label) == times_mapped(rest, label) + Int(last.covers(label))
+    }
+
+    prove every rule in rest {
+      if rule.first <= last.last and last.first <= rule.last {
+        times_mapped(rules, max(rule.first, last.first)) > 1
+      }
+    }
+  }
+}
+
 pub type SortedMap { pub readonly rules: List<Rule> = [] }
   // The rules are in order, and no two have a label in common.
   claim every i in 0..@rules.size {

@@ -41,3 +41,27 @@ proof fn count_longs(longs: [Single], label: Label) {
   claim times_mapped(long_rules(longs), label)
     == longs.map(single => single.label).count(other => other == label)
 }
+
+// Each of `longs` has a long entry, and no other has its label unless two rules overlap.
+pub proof fn singles_are_apart(batch: Batch) {
+  claim every single in batch.longs {
+    any entry in batch.entries {
+      entry_code(entry) == long and entry_label(entry) == single.label
+    }
+  }
+
+  claim if are_apart(batch.single_rules()) {
+    every j in 0..batch.longs.size {
+      every i in 0..j { batch.longs[i].label != batch.longs[j].label }
+    }
+  }
+
+  prove every single in batch.longs { long_labels(batch.entries).has(single.label) }
+
+  sorted_map.apart_in_pairs(batch.single_rules())
+  skipped = coded_rules(batch.entries).size
+  prove every i in 0..batch.longs.size {
+    batch.single_rules()[skipped + i].first == batch.longs[i].label
+      and batch.single_rules()[skipped + i].last == batch.longs[i].label
+  }
+}
