@@ -7,7 +7,7 @@ import ./actions { Action, Label, Page, PageNumber, drop, label_count, page_size
 import ./batches { Batch, Entry, Single, entry_code, entry_label, times_entered }
 import ./codes { Code, code_of, decode, long, unmapped }
 import ./long_actions { LongActions }
-import ./sorted_map { Rule, SortedMap, are_apart, times_mapped }
+import ./sorted_map { Rule, SortedMap, action_in, are_apart, times_mapped }
 
 // This takes slices, since a loop of a fixed length would be unrolled and not vectorized.
 simd fn decode_all(codes: [Code], long_actions: [Action], edit actions: [Action]) {
@@ -30,7 +30,11 @@ pub type LabelMap {
   claim marks(@codes, @rules) and gives(@codes, @longs, @rules) and are_from(@ranges, @rules)
   claim @rule_count == @rules.size and @mapped_count == @rules.sum(rule => rule.size())
 
-pub fn LabelMap.has(self, label: Label) -> Bool { @codes[label] != unmapped }
+pub fn LabelMap.has(self, label: Label) -> Bool {
+  claim result == any rule in @rules { rule.covers(label) }
+
+  @codes[label] != unmapped
+}
 
 pub const block_count = label_count / 64
 
@@ -41,6 +45,11 @@ pub simd fn LabelMap.mapped_bits(self, block: Block) -> u64 { mapped_bits(@codes
 
 pub fn LabelMap.action(self, label: Label) -> Action {
   claim @has(label) or result == drop
+  claim every rule in @rules {
+    if rule.covers(label) { result == rule.action }
+  }
+
+  claim result == action_in(@rules, label)
 
   decode(@codes[label], @longs.get(label))
 }
@@ -64,10 +73,13 @@ pub fn LabelMap.is_same_page(self, high: PageNumber, other: PageNumber) -> Bool 
 
 // Returns the rules that the map was built from, in order.
 pub fn LabelMap.sorted(self) -> SortedMap {
-  // The binary search gives each label the map's action.
-  claim every label in 0..1 << 20 { result.lookup(label) == @action(u32(label)) }
+  // The binary search gives each label its rule's action, and drops the rest.
+  claim every label in 0..1 << 20 { result.lookup(label) == action_in(@rules, label) }
+  claim never panics
+  claim terminates
 
   ranges = @ranges.sorted_by(range => range.first)
+  prove are_from(ranges, @rules)
   var sorted = SortedMap(), next_range = 0, from: Size = 0
   while @next_mapped(from) is some(first) {
     invariant every rule in sorted.rules {
@@ -84,9 +96,7 @@ pub fn LabelMap.sorted(self) -> SortedMap {
     if ranges.get(next_range) is some(range) and range.first == first {
       last = range.last
       next_range += 1
-
-      // Building the map is only tested, so the claim above rests on this check.
-      if not @is_one_action(first, last) { panic("a range's labels have its action") }
+      prove any rule in @rules { rule.first == first and rule.last == last }
     }
 
     if not sorted.append(Rule { first, last, action: @action(first) }) {
@@ -97,16 +107,6 @@ pub fn LabelMap.sorted(self) -> SortedMap {
   }
 
   sorted
-}
-
-fn LabelMap.is_one_action(self, first: Label, last: Label) -> Bool {
-  claim result == every label in first..=last { @action(label) == @action(first) }
-
-  for label in first..=last {
-    if @action(label) != @action(first) { return false }
-  }
-
-  true
 }
 
 // Returns the first mapped label that's at or above `from`.

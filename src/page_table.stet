@@ -2,6 +2,7 @@
 // and its low bits choose an action in that page.
 import ./actions { Action, Label, Page, drop, page_size, top_size }
 import ./label_map { LabelMap }
+import ./sorted_map { action_in }
 
 pub const top_bytes = top_size * 2
 pub const page_bytes = page_size * 4
@@ -49,15 +50,21 @@ pub fn PageTable.sharing(self) -> Sharing {
 }
 
 pub fn compile(map: LabelMap) -> PageTable {
-  // The table agrees with the map on every label.
-  claim every label in 0..1 << 20 { result.lookup(label) == map.action(u32(label)) }
+  // The table agrees with the map's rules on every label.
+  claim every label in 0..1 << 20 { result.lookup(label) == action_in(map.rules, label) }
+
+  // No rule is overridden by another.
+  claim every rule in map.rules {
+    every label in rule.first..=rule.last { result.lookup(label) == rule.action }
+  }
 
   // A label that isn't in the map is dropped.
   claim every label in 0..1 << 20 {
-    if not map.has(u32(label)) { result.lookup(label) == drop }
+    if not any rule in map.rules { rule.covers(label) } { result.lookup(label) == drop }
   }
 
   claim never panics
+  claim terminates
 
   var top = [i16(0); top_size], actions = List<Action>(), digests = List<u32>()
   var page = [drop; page_size], position = 0
@@ -85,7 +92,7 @@ pub fn compile(map: LabelMap) -> PageTable {
 
 // The table agrees with the reference on every value.
 pub proof fn agrees_with_search(map: LabelMap, value: Int) {
-  claim if map.sorted() returns sorted { compile(map).lookup(value) == sorted.lookup(value) }
+  claim compile(map).lookup(value) == map.sorted().lookup(value)
 }
 
 // Each stored page has its digest, and no two are the same.

@@ -9,6 +9,11 @@ pub spec fn Rule.covers(self, label: Int) -> Bool { @first <= label <= @last }
 
 pub fn Rule.size(self) -> Int { Int(@last) - Int(@first) + 1 }
 
+// What the rules say to do with a label.
+pub spec fn action_in(rules: [Rule], label: Int) -> Action {
+  if rules.first_where(rule => rule.covers(label)) is some(rule) { rule.action } else { drop }
+}
+
 pub spec fn times_mapped(rules: [Rule], label: Int) -> Int {
   rules.count(rule => rule.covers(label))
 }
