@@ -10,7 +10,8 @@ import ./actions { Action, Label, Port, label_count, port_count }
 import ./batches { Batch }
 import ./common_lines { Window }
 import ./label_map { Builder, LabelMap }
-import ./sorted_map { SortedMap, Rule }
+import ./map_format { has_good_lines, is_valid, meaning_of, rules_in, rules_on }
+import ./sorted_map { SortedMap, Rule, apart_in_pairs, are_apart }
 
 pub type Problem =
   | bad_label
@@ -41,9 +42,19 @@ pub BadLine is Shown {
 pub fn parse(file: [u8]) -> LabelMap fails BadLine { try_parse(file) else parse_slowly(file) }
 
 pub fn parse_slowly(file: [u8]) -> LabelMap fails BadLine {
+  claim succeeds == is_valid(file)
+  claim if succeeds { is_permutation(result.rules, rules_in(file)) }
+  claim never panics
+
   rules = plain_parse(file).rules
+  proof apart_in_pairs(rules)
   var builder = Builder()
-  for rule in rules { builder.add(rule) }
+  for at, rule in rules {
+    invariant builder.rules == rules[..at]
+
+    builder.add(rule)
+  }
+
   builder.finish() else panic("a sorted map's rules don't overlap")
 }
 
@@ -64,17 +75,32 @@ pub fn parse_lines(lines: [u8], edit window: Window, edit batch: Batch) fails Pr
 data NumberedRule { line: Int, rule: Rule }
 
 pub fn plain_parse(file: [u8]) -> SortedMap fails BadLine {
+  claim succeeds == is_valid(file)
+  claim if succeeds { is_permutation(result.rules, rules_in(file)) }
+
+  spec lines = file.parts('\n')
   var rules = List<NumberedRule>(), line = 0
   for text in file.split('\n') {
+    invariant 0 <= line <= lines.size and _rest.remaining() == lines[line..]
+    invariant every done in lines[..line] { meaning_of(done) is not :bad }
+    invariant rules.map(numbered => numbered.rule) == lines[..line].flat_map(done => rules_on(done))
+
+    prove text == lines[line]
     line += 1
     found = parse_line(text) catch problem { fail BadLine { line, problem } }
     if found is some(rule) { rules.push(NumberedRule { line, rule }) }
   }
 
   rules.sort_by_int(numbered => numbered.rule.first)
+  spec in_order = rules.map(numbered => numbered.rule)
+  prove is_permutation(in_order, rules_in(file))
+  proof sorted_map.order_is_ignored(in_order, rules_in(file))
+  proof apart_in_pairs(in_order)
 
   var map = SortedMap(), previous_line = 0
-  for numbered in rules {
+  for at, numbered in rules {
+    invariant map.rules == in_order[..at]
+
     // In this order, a rule that's refused begins inside the one before it.
     if not map.append(numbered.rule) {
       earlier_line = min(previous_line, numbered.line)
@@ -90,6 +116,12 @@ pub fn plain_parse(file: [u8]) -> SortedMap fails BadLine {
 
 // Returns none for a blank line.
 fn parse_line(text: [u8]) -> Rule? fails Problem {
+  claim match meaning_of(text) {
+    :blank => succeeds and result is none
+    :rule(rule) => succeeds and result == rule
+    :bad => fails
+  }
+
   (content, _) = text.cut('#')
   var words = content.words()
   (first_digits, last_digits) = (try words.next()).cut('-')

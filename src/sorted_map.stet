@@ -47,6 +47,11 @@ pub proof fn apart_in_pairs(rules: [Rule]) {
   }
 }
 
+pub proof fn order_is_ignored(rules: [Rule], others: [Rule]) {
+  require is_permutation(rules, others)
+  claim are_apart(rules) == are_apart(others)
+}
+
 pub type SortedMap { pub readonly rules: List<Rule> = [] }
   // The rules are in order, and no two have a label in common.
   claim every i in 0..@rules.size {

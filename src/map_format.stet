@@ -1,0 +1,47 @@
+// What a map file means, as README.md gives it. None of this runs. The readers are proved against
+// it.
+import ./actions { Action, Label, Port, label_count, port_count }
+import ./sorted_map { Rule, are_apart }
+
+pub type Meaning = blank | rule(Rule) | bad
+
+// Every line is good, and no label is mapped twice.
+pub spec fn is_valid(file: [u8]) -> Bool { has_good_lines(file) and are_apart(rules_in(file)) }
+
+pub spec fn has_good_lines(file: [u8]) -> Bool {
+  every line in file.parts('\n') { meaning_of(line) is not :bad }
+}
+
+pub spec fn rules_in(file: [u8]) -> [Rule] { file.parts('\n').flat_map(line => rules_on(line)) }
+
+pub spec fn rules_on(line: [u8]) -> [Rule] {
+  if meaning_of(line) is :rule(rule) { [rule] } else { [] }
+}
+
+pub spec fn meaning_of(line: [u8]) -> Meaning {
+  words = line.cut('#').0.word_list()
+  if words.is_empty() { return :blank }
+  (first_digits, last_digits) = words[0].cut('-')
+  first = label_of(first_digits) else return :bad
+  last = label_of(last_digits else first_digits) else return :bad
+  action = action_of(words[1..]) else return :bad
+  if first <= last { :rule(Rule { first, last, action }) } else { :bad }
+}
+
+pub spec fn action_of(words: [List<u8>]) -> Action? {
+  if words.size == 1 and words[0] == "drop" { return Action(:drop) }
+  if words.size == 1 and words[0] == "pop" { return Action(:pop) }
+  if words.size == 2 and words[0] == "swap" { return Action(:swap(try label_of(words[1]))) }
+  if words.size == 2 and words[0] == "forward" { return Action(:forward(try port_of(words[1]))) }
+  none
+}
+
+pub spec fn label_of(digits: [u8]) -> Label? {
+  number = try digits.parse_digits(10)
+  if number < 1 << 20 { u32(number) } else { none }
+}
+
+pub spec fn port_of(digits: [u8]) -> Port? {
+  number = try digits.parse_digits(10)
+  if number < 1 << 30 { u32(number) } else { none }
+}
