@@ -9,10 +9,14 @@
 //
 // Such a line is known by its length, its first 8 bytes and its last 16. Those are held in u64s,
 // with the earliest byte lowest.
+part proofs/line_matches, proofs/windows
+
 import masks
-import ./actions { Action, label_count }
+import ./actions { Action, label_count, port_count }
 import ./batches { Batch, Entry, Single, entry_code, entry_label, long_labels }
-import ./codes { Code, coded_ports, first_port, long, pop, unmapped }
+import ./codes { Code, coded_ports, decode, first_port, long, pop, unmapped }
+import ./map_format { meaning_of }
+import ./sorted_map { Rule }
 
 // The text is taken a window at a time, so that each step finds the last one's results in the
 // first-level cache. A margin on each side lets a short line's 8 or 16 bytes run over its ends.
@@ -44,6 +48,7 @@ pub type Window {
   entries: [Entry; max_lines] = [0; max_lines],
   longs: List<Single> = [],
 }
+  claim @starts[0] == 0
 
 pub fn Window.new() -> Window { Window {} }
 
@@ -85,6 +90,7 @@ pub inline fn Window.read_lines<E>(
 // number.
 fn Window.read(edit self, text: [u8], at: Size) -> LineCount {
   require at < text.size
+  claim @has_read(text[at..], result)
 
   if margin <= at and at + window_size + margin <= text.size {
     return @read_padded(text[at - margin..at + window_size + margin], window_size)
@@ -98,11 +104,25 @@ fn Window.read(edit self, text: [u8], at: Size) -> LineCount {
 
 fn Window.read_padded(edit self, padded: [u8], size: Size) -> LineCount {
   require padded.size == padded_size, size <= window_size
+  proved require every at in margin + size..padded_size {
+    size == window_size or padded[at] != '\n'
+  }
+
+  claim @has_read(padded[margin..margin + size], result)
 
   count = @find_lines(padded, size)
   @fetch_ends(padded, count)
   @match_lines(count)
   @make_entries(count)
+  prove @starts[count] <= size
+  prove every line in 0..count {
+    @is_right_entry(line, line_at(@starts, padded[margin..margin + size], line))
+  } by {
+    entry_is_right(self, padded, line)
+    prove line_at(@starts, padded[margin..margin + size], line)
+      == padded[margin + @starts[line]..margin + @starts[line + 1] - 1]
+  }
+
   count
 }
 
@@ -110,23 +130,37 @@ fn Window.read_padded(edit self, padded: [u8], size: Size) -> LineCount {
 // than a branch on how many there are, and the next block overwrites those that were too many.
 simd fn Window.find_lines(edit self, padded: [u8], size: Size) -> LineCount {
   require padded.size == padded_size, size <= window_size
+  claim are_starts(@starts, result, padded[margin..])
+  claim @starts[result] <= size.round_up(64)
 
+  spec text = padded[margin..]
   var count: LineCount = 0
   for block in 0..(size + 63) / 64 {
+    invariant has_scanned(@starts, count, text, block * 64)
+
     if count > max_lines - 64 { break }
     base = block * 64
     var ends = masks.bitmask_x64(k => padded[margin + base + k] == '\n')
     found = ends.count_ones()
     for k in 0..5 {
+      invariant is_scanning(@starts, count + min(k, found), text, base, ends)
+      invariant ends.count_ones() == max(found - k, 0)
+
+      proof scan_one(@starts, count + min(k, found), text, base, ends, count + k + 1)
       @starts[count + k + 1] = u32(base + ends.trailing_zeros() + 1)
       ends &= ends -% 1
     }
 
     for k in 5..found {
+      invariant is_scanning(@starts, count + min(k, found), text, base, ends)
+      invariant ends.count_ones() == max(found - k, 0)
+
+      proof scan_one(@starts, count + k, text, base, ends, count + k + 1)
       @starts[count + k + 1] = u32(base + ends.trailing_zeros() + 1)
       ends &= ends -% 1
     }
 
+    prove ends == 0
     count += found
   }
 
@@ -135,9 +169,13 @@ simd fn Window.find_lines(edit self, padded: [u8], size: Size) -> LineCount {
 
 fn Window.fetch_ends(edit self, padded: [u8], count: LineCount) {
   require padded.size == padded_size
+  claim every line in 0..count { @has_ends(padded, line) }
 
   @heads[0] = padded.load_le64(margin)
   for line in 0..count {
+    invariant every done in 0..line { @has_ends(padded, done) }
+    invariant @heads[line] == padded.load_le64(margin + @starts[line])
+
     next = margin + Int(@starts[line + 1])
     @middles[line] = padded.load_le64(next - 17)
     @tails[line] = padded.load_le64(next - 9)
@@ -158,40 +196,82 @@ inline fn non_digits(values: u64) -> u64 {
   (((values & (each_byte * 0x7f)) +% (each_byte * 0x76)) | values) & (each_byte * 0x80)
 }
 
-// Finds each line's kind, and its two numbers as eight digits each. The digits are counted from
-// each end of the line. Eight of them count as none, which makes it some other kind of line.
+// Digits at one end of a line. They take up `bits` of it, and `values` has them as eight digits.
+// Eight of them count as none, which makes it some other kind of line.
+data Digits { bits: u64, values: u64 }
+
+inline fn first_digits(head: u64) -> Digits {
+  values = head ^ zeros
+  stops = non_digits(values)
+  bits = u64(64 - ((stops -% 1) & ~stops).leading_zeros()) & 56
+  Digits { bits, values: values <<% Int((64 -% bits) & 63) }
+}
+
+inline fn last_digits(tail: u64) -> Digits {
+  values = tail ^ zeros
+  bits = u64(non_digits(values).leading_zeros()) & 56
+  Digits { bits, values: values & (~u64(1) <<% Int(63 - bits)) }
+}
+
+// Returns the last 16 bytes that come before any CR. The first of them may be lost.
+inline fn without_cr(middle: u64, tail: u64) -> (u64, u64) {
+  has_cr = tail >> 56 == '\r'
+  (
+    if has_cr { middle <<% 8 } else { middle },
+    if has_cr { (tail <<% 8) | (middle >> 56) } else { tail },
+  )
+}
+
+// Returns the 8 bytes that come before the operand.
+inline fn word_before(middle: u64, tail: u64, operand_bits: u64) -> u64 {
+  require operand_bits <= 56
+
+  ((middle >> 1) >> Int(63 - operand_bits)) | (tail <<% Int(operand_bits))
+}
+
+data Match { kind: u64, label: Digits, operand: Digits }
+
+// `size` includes the LF.
+inline fn match_line(head: u64, raw_middle: u64, raw_tail: u64, size: u32) -> Match {
+  label = first_digits(head)
+  has_label = (label.bits != 0) & ((head >> Int(label.bits)) & 0xff == ' ')
+  (middle, tail) = without_cr(raw_middle, raw_tail)
+  operand = last_digits(tail)
+
+  // The word has to fill the line from the space to the operand.
+  word = word_before(middle, tail, operand.bits)
+  line_bits = u64(size -% 2) <<% 3
+  word_bits = line_bits -% label.bits -% operand.bits -% if raw_tail >> 56 == '\r' { 8 } else { 0 }
+  is_forward = (word_bits == 64) & (word == forward_word)
+  is_swap = (word_bits == 40) & (word >> 24 == swap_word)
+  is_pop = (word_bits == 24) & (word >> 40 == pop_word)
+  kind: u64 = if operand.bits == 0 {
+    if is_pop { pop_line } else { other_line }
+  } else {
+    if is_forward { forward_line } else if is_swap { swap_line } else { other_line }
+  }
+
+  Match { kind: if has_label { kind } else { other_line }, label, operand }
+}
+
+// Finds each line's kind, and its two numbers as eight digits each.
 simd fn Window.match_lines(edit self, count: LineCount) {
+  claim every line in 0..count { @has_match(line, @kinds[line]) }
+
   for group in 0..(count + 7) / 8 {
+    invariant every line in 0..group * 8 { @has_match(line, @kinds[line]) }
+
     var kinds = [u64(0); 8]
     for k in 0..8 {
+      invariant every line in 0..group * 8 { @has_match(line, @kinds[line]) }
+      invariant every done in 0..k { @has_match(group * 8 + done, kinds[done]) }
+
       line = group * 8 + k
-      head = @heads[line] ^ zeros
-      stops = non_digits(head)
-      label_bits = u64(64 - ((stops -% 1) & ~stops).leading_zeros()) & 56
-      has_label = (label_bits != 0) & ((head >> Int(label_bits)) & 0xff == ' ' ^ '0')
-      @label_digits.store_le64(line * 8, head <<% Int((64 -% label_bits) & 63))
-
-      has_cr = @tails[line] >> 56 == '\r'
-      tail = if has_cr { (@tails[line] <<% 8) | (@middles[line] >> 56) } else { @tails[line] }
-      middle = if has_cr { @middles[line] <<% 8 } else { @middles[line] }
-      operand_bits = u64(non_digits(tail ^ zeros).leading_zeros()) & 56
-      rest_bits = Int(63 - operand_bits)
-      @operand_digits.store_le64(line * 8, (tail ^ zeros) & (~u64(1) <<% rest_bits))
-
-      // The word is in the 8 bytes before the operand, and has to fill the line from the space on.
-      word = ((middle >> 1) >> rest_bits) | (tail <<% Int(operand_bits))
-      line_bits = u64(@starts[line + 1] -% @starts[line] -% 2) <<% 3
-      word_bits = line_bits -% label_bits -% operand_bits -% if has_cr { 8 } else { 0 }
-      is_forward = (word_bits == 64) & (word == forward_word)
-      is_swap = (word_bits == 40) & (word >> 24 == swap_word)
-      is_pop = (word_bits == 24) & (word >> 40 == pop_word)
-      kind: u64 = if operand_bits == 0 {
-        if is_pop { pop_line } else { other_line }
-      } else {
-        if is_forward { forward_line } else if is_swap { swap_line } else { other_line }
-      }
-
-      kinds[k] = if has_label { kind } else { other_line }
+      found =
+        match_line(@heads[line], @middles[line], @tails[line], @starts[line + 1] -% @starts[line])
+      @label_digits.store_le64(line * 8, found.label.values)
+      @operand_digits.store_le64(line * 8, found.operand.values)
+      kinds[k] = found.kind
     }
 
     for k in 0..8 { @kinds[group * 8 + k] = u32.wrap(kinds[k]) }
@@ -201,20 +281,40 @@ simd fn Window.match_lines(edit self, count: LineCount) {
 // Turns 16 rows of eight digits into numbers, by joining neighbors three times.
 inline fn numbers_of(digits: [u8]) -> [u32; 16] {
   require digits.size == 128
+  claim every k in 0..16 {
+    if is_decimal(digits.load_le64(8 * k)) { result[k] == number_in(digits.load_le64(8 * k)) }
+  }
 
   var twos = [u16(0); 64], fours = [u32(0); 32], eights = [u32(0); 16]
   for k in 0..64 { twos[k] = (digits.load_le16(2 * k) *% (10 * 256 + 1)) >> 8 }
   for k in 0..32 { fours[k] = u32(twos[2 * k]) * 100 + u32(twos[2 * k + 1]) }
   for k in 0..16 { eights[k] = fours[2 * k] *% 10_000 +% fours[2 * k + 1] }
+  prove every k in 0..64 { twos[k] == (digits.load_le16(2 * k) *% (10 * 256 + 1)) >> 8 }
+  prove every k in 0..32 { fours[k] == u32(twos[2 * k]) * 100 + u32(twos[2 * k + 1]) }
+  prove every k in 0..16 { eights[k] == fours[2 * k] *% 10_000 +% fours[2 * k + 1] }
+  prove every k in 0..16 {
+    if is_decimal(digits.load_le64(8 * k)) { eights[k] == number_in(digits.load_le64(8 * k)) }
+  } by {
+    pairs_join(digits, 8 * k)
+    prove fours[2 * k] == u32(twos[4 * k]) * 100 + u32(twos[4 * k + 1])
+    prove fours[2 * k + 1] == u32(twos[4 * k + 2]) * 100 + u32(twos[4 * k + 3])
+  }
+
   eights
 }
 
 // A line that isn't a common one, or has a number out of range, gets an entry that's `unmapped`.
 simd fn Window.make_entries(edit self, count: LineCount) {
+  claim every line in 0..count { @has_entry(line) }
+
   for group in 0..(count + 15) / 16 {
+    invariant every line in 0..group * 16 { @has_entry(line) }
+
     labels = numbers_of(@label_digits[group * 128..group * 128 + 128])
     operands = numbers_of(@operand_digits[group * 128..group * 128 + 128])
     for k in 0..16 {
+      invariant every done in 0..group * 16 + k { @has_entry(done) }
+
       line = group * 16 + k
       kind = @kinds[line]
       is_coded_port = (kind == forward_line) & (operands[k] < coded_ports)
