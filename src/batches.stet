@@ -60,12 +60,22 @@ pub fn Batch.with_room(lines: Size) -> Batch {
 
 pub fn Batch.add_entries(edit self, entries: [Entry], longs: [Single]) {
   proved require long_labels(entries) == longs.map(single => single.label)
+  claim every rule: Rule {
+    @all_rules().count_of(rule)
+      == (old self).all_rules().count_of(rule)
+        + coded_rules(entries).count_of(rule)
+        + long_rules(longs).count_of(rule)
+  }
 
   @entries.extend(entries)
   @longs.extend(longs)
 }
 
-pub fn Batch.add_rule(edit self, rule: Rule) { @rules.push(rule) }
+pub fn Batch.add_rule(edit self, rule: Rule) {
+  claim @all_rules() == (old self).all_rules() + [rule]
+
+  @rules.push(rule)
+}
 
 pub fn Batch.clear(edit self) {
   @entries.clear()

@@ -13,9 +13,11 @@ part proofs/line_matches, proofs/windows
 
 import masks
 import ./actions { Action, label_count, port_count }
-import ./batches { Batch, Entry, Single, entry_code, entry_label, long_labels }
+import ./batches {
+  Batch, Entry, Single, coded_rules, entry_code, entry_label, long_labels, long_rules,
+}
 import ./codes { Code, coded_ports, decode, first_port, long, pop, unmapped }
-import ./map_format { meaning_of }
+import ./map_format { has_good_lines, meaning_of, rules_in, rules_on }
 import ./sorted_map { Rule }
 
 // The text is taken a window at a time, so that each step finds the last one's results in the
@@ -52,37 +54,86 @@ pub type Window {
 
 pub fn Window.new() -> Window { Window {} }
 
-// Adds the rules of the common lines to `batch`, and calls `other` with each of the rest.
+// Adds the rules of the common lines to `batch`, and calls `other` with each of the rest. The
+// claims are for an `other` that adds its line's rule, and fails for a bad line.
 pub inline fn Window.read_lines<E>(
   edit self,
   text: [u8],
   edit batch: Batch,
   other: fn([u8], edit Batch) fails E,
 ) {
+  claim succeeds == has_good_lines(text)
+  claim if succeeds {
+    is_permutation(batch.all_rules(), (old batch).all_rules() + rules_in(text))
+  }
+
   var at: Size = 0
   while at < text.size {
+    invariant at <= text.size and has_good_lines(text) == has_good_lines(text[at..])
+    invariant every rule: Rule {
+      batch.all_rules().count_of(rule) + rules_in(text[at..]).count_of(rule)
+        == (old batch).all_rules().count_of(rule) + rules_in(text).count_of(rule)
+    }
+
     rest = text[at..]
     count = @read(text, at)
     if count == 0 {
       // This line is longer than a window, or it's the last and has no LF.
       end = rest.find_or_end('\n')
+      proof first_line(rest)
       other(rest[..end], edit batch)
-      at += end + 1
+      prove rest[min(end + 1, rest.size)..] == text[min(at + end + 1, text.size)..]
+      at = min(at + end + 1, text.size)
       continue
     }
 
     @gather_longs(count)
+    proof window_adds_up(self, rest, count, count)
     batch.add_entries(@entries[..count], @longs)
-    for group in 0..count.ceil_div(64) {
-      var others = @lines_with(unmapped, group, count)
-      while others != 0 {
-        line = group * 64 + masks.first_set_bit(others)
-        others = masks.clear_first_set_bit(others)
-        other(rest[@starts[line]..@starts[line + 1] - 1], edit batch)
-      }
+    @hand_over(rest, count, edit batch, other)
+    prove rest[@starts[count]..] == text[at + @starts[count]..]
+    at += @starts[count]
+  }
+
+  proof first_line(text[at..])
+}
+
+// Calls `other` with each of the window's lines that has no entry.
+inline fn Window.hand_over<E>(
+  self,
+  text: [u8],
+  count: LineCount,
+  edit batch: Batch,
+  other: fn([u8], edit Batch) fails E,
+) {
+  proved require are_starts(@starts, count, text)
+  claim succeeds == @are_others_good(text, count)
+  claim if succeeds {
+    batch.all_rules() == (old batch).all_rules() + @other_rules(text, count)
+  }
+
+  for group in 0..count.ceil_div(64) {
+    invariant @are_others_good(text, min(group * 64, count))
+    invariant batch.all_rules()
+      == (old batch).all_rules() + @other_rules(text, min(group * 64, count))
+
+    var lines = @lines_with(unmapped, group, count)
+    spec var from = group * 64
+    while lines != 0 {
+      invariant are_left(@entries, unmapped, group, from, count, lines)
+      invariant @are_others_good(text, from)
+      invariant batch.all_rules() == (old batch).all_rules() + @other_rules(text, from)
+
+      line = group * 64 + masks.first_set_bit(lines)
+      proof next_left(@entries, unmapped, group, from, count, lines)
+      lines = masks.clear_first_set_bit(lines)
+      proof no_others_between(self, text, from, line)
+      other(text[@starts[line]..@starts[line + 1] - 1], edit batch)
+      spec from = line + 1
     }
 
-    at += @starts[count]
+    proof next_left(@entries, unmapped, group, from, count, lines)
+    proof no_others_between(self, text, from, min(group * 64 + 64, count))
   }
 }
 
@@ -349,43 +400,31 @@ simd fn Window.lines_with(self, code: Code, group: Size, count: LineCount) -> u6
 }
 
 fn Window.gather_longs(edit self, count: LineCount) {
-  claim long_labels(@entries[..count]) == @longs.map(single => single.label)
+  proved require every line in 0..count { @has_long_action(line) }
+  claim @longs == longs_before(@entries, @kinds, @operands, count)
 
   @longs.clear()
   for group in 0..count.ceil_div(64) {
-    invariant long_labels(@entries[..min(group * 64, count)]) == @longs.map(single => single.label)
+    invariant @longs == longs_before(@entries, @kinds, @operands, min(group * 64, count))
 
     var lines = @lines_with(long, group, count)
     spec var from = group * 64
     while lines != 0 {
-      invariant group * 64 <= from <= min(group * 64 + 64, count)
-      invariant long_labels(@entries[..from]) == @longs.map(single => single.label)
-      invariant every k in 0..64 {
-        has_bit(lines, k)
-          == (from <= group * 64 + k < count and entry_code(@entries[group * 64 + k]) == long)
-      }
+      invariant are_left(@entries, long, group, from, count, lines)
+      invariant @longs == longs_before(@entries, @kinds, @operands, from)
 
       line = group * 64 + masks.first_set_bit(lines)
+      proof next_left(@entries, long, group, from, count, lines)
       lines = masks.clear_first_set_bit(lines)
-      proof no_longs_between(@entries, from, line)
-      proof one_more_long(@entries, line)
+      proof no_longs_between(@entries, @kinds, @operands, from, line)
+      prove @has_long_action(line)
       @longs.push(@long_single(line))
       spec from = line + 1
     }
 
-    proof no_longs_between(@entries, from, min(group * 64 + 64, count))
+    proof next_left(@entries, long, group, from, count, lines)
+    proof no_longs_between(@entries, @kinds, @operands, from, min(group * 64 + 64, count))
   }
-}
-
-proof fn no_longs_between(entries: [Entry], from: Int, to: Int) {
-  require 0 <= from <= to <= entries.size
-  require every at in from..to { entry_code(entries[at]) != long }
-  claim long_labels(entries[..to]) == long_labels(entries[..from])
-}
-
-proof fn one_more_long(entries: [Entry], at: Int) {
-  require 0 <= at < entries.size and entry_code(entries[at]) == long
-  claim long_labels(entries[..at + 1]) == long_labels(entries[..at]) + [entry_label(entries[at])]
 }
 
 inline fn Window.long_single(self, line: Int) -> Single {

@@ -39,7 +39,14 @@ pub BadLine is Shown {
 }
 
 // The rules may come in any order.
-pub fn parse(file: [u8]) -> LabelMap fails BadLine { try_parse(file) else parse_slowly(file) }
+pub fn parse(file: [u8]) -> LabelMap fails BadLine {
+  // A file is used as it's written, or refused. No line is skipped, and no rule is made up.
+  claim succeeds == is_valid(file)
+  claim if succeeds { is_permutation(result.rules, rules_in(file)) }
+  claim never panics
+
+  try_parse(file) else parse_slowly(file)
+}
 
 pub fn parse_slowly(file: [u8]) -> LabelMap fails BadLine {
   claim succeeds == is_valid(file)
@@ -60,13 +67,24 @@ pub fn parse_slowly(file: [u8]) -> LabelMap fails BadLine {
 
 // Returns none for a bad file. It keeps no line numbers, so it's for `plain_parse` to say why.
 fn try_parse(file: [u8]) -> LabelMap? {
+  claim (result is not none) == is_valid(file)
+  claim if result is some(map) { is_permutation(map.rules, rules_in(file)) }
+
   var builder = Builder(), window = Window(), batch = Batch()
   parse_lines(file, edit window, edit batch) catch _ { return none }
   builder.add_batch(batch)
+  proof sorted_map.order_is_ignored(builder.rules, rules_in(file))
   builder.finish()
 }
 
 pub fn parse_lines(lines: [u8], edit window: Window, edit batch: Batch) fails Problem {
+  claim succeeds == has_good_lines(lines)
+  claim if succeeds {
+    is_permutation(batch.all_rules(), (old batch).all_rules() + rules_in(lines))
+  }
+
+  claim never panics
+
   window.read_lines(lines, edit batch, (line, edit found) => {
     if parse_line(line) is some(rule) { found.add_rule(rule) }
   })
