@@ -1,16 +1,34 @@
 // Reads a map from a file. A large one is read in pieces on all cores, and is never held whole.
+part proofs/pieces
+
 import cores
 import io
 import ./batches { Batch }
 import ./common_lines { Window }
 import ./label_map { Builder, LabelMap }
 import ./map_file { BadLine }
+import ./map_format { has_good_lines, is_valid, rules_in }
 
 // Each piece is read with the start of the next, to finish its last line.
 const piece_size = 1 << 17
 const overlap = 4096
 
 pub fn read(path: Path) -> LabelMap fails io.Error | BadLine {
+  // Unless the pieces gave it, the map has just the rules that were in the file.
+  claim if succeeds {
+    (any read_pieces(from) returned found {
+      from == path and found is some(map) and map.rules == result.rules
+    })
+      or any io.read(from, _) returned file {
+        from == path and is_valid(file) and is_permutation(result.rules, rules_in(file))
+      }
+  }
+
+  // A valid file is never called bad.
+  claim if fails BadLine(_) {
+    any io.read(from, _) returned file { from == path and not is_valid(file) }
+  }
+
   if not is_large_file(path) { return map_file.parse(io.read(path)) }
 
   // Whatever stopped the pieces, reading the file whole gets past it, or says what's wrong.
@@ -41,16 +59,13 @@ fn SpareBatches.new() -> SpareBatches {
 
 fn SpareBatches.take_one(edit self) -> Batch { @batches.pop() else Batch() }
 
-fn SpareBatches.give_back(edit self, take batch: Batch) {
-  batch.clear()
-  @batches.push(batch)
-}
+fn SpareBatches.give_back(edit self, take batch: Batch) { @batches.push(batch) }
 
 // Returns none if a label is mapped twice.
 fn read_pieces(path: Path) -> LabelMap? {
   file = io.open(path)
   builder = file.fail_if_changed(() => {
-    starts = List.filled_by(file.size().ceil_div(piece_size), number => number * piece_size)
+    starts = piece_starts(file.size())
     with Spares = SpareBatches() {
       cores.fold(
         starts,
@@ -68,12 +83,36 @@ fn read_pieces(path: Path) -> LabelMap? {
   builder.finish()
 }
 
+fn piece_starts(file_size: Int) -> List<Int> {
+  claim result == starts_up_to(file_size.ceil_div(piece_size))
+
+  List.filled_by(file_size.ceil_div(piece_size), number => number * piece_size)
+}
+
 type LineTooLong {}
 
 fn read_piece(file: io.File, start: Int) -> Batch {
+  // The batch has just the rules of the piece's lines, if nothing changes the file meanwhile.
+  claim never uses files except [files.read]
+  claim every contents: List<u8> {
+    if succeeds and io.holds(file.name, contents) and start < contents.size {
+      has_good_lines(piece_at(contents, start))
+        and is_permutation(result.all_rules(), rules_in(piece_at(contents, start)))
+    }
+  }
+
   var buffer = [u8(0); piece_size + overlap], window = Window(), batch = Spares.take_one()
+  batch.clear()
   size = file.read_at(start, edit buffer)
   lines = own_lines(buffer[..size], piece_size, is_first: start == 0, is_last: size < buffer.size)
+  prove every contents: List<u8> {
+    if io.holds(file.name, contents) and start < contents.size {
+      lines is none or lines == piece_at(contents, start)
+    }
+  } by {
+    own_lines_are_piece(contents, start, buffer[..size])
+  }
+
   map_file.parse_lines(lines else fail LineTooLong {}, edit window, edit batch)
   batch
 }

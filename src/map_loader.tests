@@ -42,6 +42,15 @@ test "a file of several pieces has the plain reader's rules, whichever core gets
   })
 }
 
+// Joining the pieces isn't proved, so this has a rule at each end of both of them.
+test "a line at the edge of a piece is read once, wherever the edge and the file's end fall" {
+  first = "1 pop\n{"#".repeat(piece_size - each(7, 8, 10, 15, 16))}\n2 swap 3\n4 pop\n"
+  size = each(piece_size + overlap, 2 * piece_size, 2 * piece_size + 1)
+  io.save("edge.map", first + "{"#".repeat(size - first.size - 6)}\n5 pop")
+  expect read_pieces("edge.map")?.sorted().rules
+    == plain_parse("1 pop\n2 swap 3\n4 pop\n5 pop").rules
+}
+
 test "a failing disk gives an error or the whole map, and never part of it" {
   file = "1 pop\n" + "{"#".repeat(3000)}\n".repeat(50) + "2 pop\n"
   io.save("large.map", file)
