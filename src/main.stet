@@ -3,12 +3,15 @@
 import cli
 import io
 import system
+import ./actions { Label, drop }
 import ./benchmark
 import ./label_map { LabelMap }
 import ./map_file { BadLine }
+import ./map_format { meaning_of }
 import ./map_loader
 import ./page_table
 import ./report
+import ./sorted_map { Rule, action_in }
 
 // Compiles a map of 20-bit labels into a two-level lookup table.
 type Command =
@@ -37,6 +40,23 @@ fn load(file: cli.File) -> LabelMap fails UnusableMap {
   }
 }
 
+// From a file's text to its table: a label on a line gets that line's action, and any other drops.
+pub proof fn table_follows_file(file: [u8], label: Label) {
+  require map_file.parse(file) succeeds
+
+  spec map = map_file.parse(file)
+
+  spec answer = page_table.compile(map).lookup(label)
+  claim every line in file.parts('\n') {
+    if meaning_of(line) is :rule(rule) and rule.covers(label) { answer == rule.action }
+  }
+
+  claim answer == drop
+    or any line in file.parts('\n') { meaning_of(line) is :rule(rule) and rule.covers(label) }
+
+  map_format.rules_are_lines(file, map.rules)
+}
+
 fn bench(map: LabelMap, seed: u64) -> u8 {
   compiled = page_table.compile(map)
   Console.print("{report.size_text(map, compiled)}\n")
@@ -50,9 +70,16 @@ fn print_size(map: LabelMap) -> u8 {
 }
 
 fn look_up(map: LabelMap, values: [Int]) -> u8 {
+  // Each value gets its answer from the map's rules, in order, and nothing else is printed.
+  claim io.printed() == values.flat_map(value => expected_line(map.rules, value))
+  claim result == if every value in values { 0 <= value < 1 << 20 } { 0 } else { 1 }
+
   compiled = page_table.compile(map)
   var exit_code: u8 = 0
-  for value in values {
+  for at, value in values {
+    invariant io.printed() == values[..at].flat_map(done => expected_line(map.rules, done))
+    invariant exit_code == if every done in values[..at] { 0 <= done < 1 << 20 } { 0 } else { 1 }
+
     if compiled.lookup(value) is some(action) {
       Console.print("{value} {action}")
     } else {
@@ -62,6 +89,11 @@ fn look_up(map: LabelMap, values: [Int]) -> u8 {
   }
 
   exit_code
+}
+
+spec fn expected_line(rules: [Rule], value: Int) -> [u8] {
+  if not (0 <= value < 1 << 20) { return "{value} rejected: not a 20-bit label\n".bytes }
+  "{value} {action_in(rules, value)}\n".bytes
 }
 
 fn run(command: Command) -> u8 {

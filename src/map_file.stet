@@ -44,6 +44,7 @@ pub fn parse(file: [u8]) -> LabelMap fails BadLine {
   claim succeeds == is_valid(file)
   claim if succeeds { is_permutation(result.rules, rules_in(file)) }
   claim never panics
+  claim terminates
 
   try_parse(file) else parse_slowly(file)
 }

@@ -45,3 +45,20 @@ pub spec fn port_of(digits: [u8]) -> Port? {
   number = try digits.parse_digits(10)
   if number < 1 << 30 { u32(number) } else { none }
 }
+
+pub proof fn rules_are_lines(file: [u8], rules: [Rule]) {
+  require is_permutation(rules, rules_in(file))
+  claim every line in file.parts('\n') {
+    if meaning_of(line) is :rule(rule) { rules.has(rule) }
+  }
+
+  claim every rule in rules {
+    any line in file.parts('\n') { meaning_of(line) == :rule(rule) }
+  }
+
+  prove every line in file.parts('\n') {
+    if meaning_of(line) is :rule(rule) { rules_on(line)[0] == rule and rules_in(file).has(rule) }
+  }
+
+  prove every rule in rules { rules_in(file).has(rule) }
+}
