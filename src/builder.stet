@@ -35,12 +35,7 @@ pub fn Builder.add_batch(edit self, batch: Batch) {
   claim never panics
 
   @add_singles(batch)
-  spec before = @rules
-  for at, rule in batch.rules {
-    invariant @rules == before + batch.rules[..at]
-
-    @add(rule)
-  }
+  for rule in batch.rules { @add(rule) }
 }
 
 fn Builder.add_singles(edit self, batch: Batch) {
@@ -65,11 +60,7 @@ fn Builder.add_singles(edit self, batch: Batch) {
 fn set_longs(singles: [Single], edit longs: LongActions) {
   claim if longs_fit(old longs, singles) { has_set(old longs, longs, singles) }
 
-  for at, single in singles {
-    invariant if longs_fit(old longs, singles) { has_set(old longs, longs, singles[..at]) }
-
-    longs.set(single.label, single.action)
-  }
+  for single in singles { longs.set(single.label, single.action) }
 }
 
 // Returns how many of the entries are rules.
@@ -80,12 +71,12 @@ fn set_codes(entries: [Entry], edit codes: [Code]) -> Int {
 
   var count = entries.size
   for at, entry in entries {
+    // The entries that are left are counted as rules until they're seen.
     invariant count - (entries.size - at)
       == entries[..at].count(other => entry_code(other) != unmapped)
     invariant has_entered(old codes, codes, entries[..at], count - (entries.size - at))
 
     proof enter_one(old codes, codes, entries[..at], count - (entries.size - at), entry)
-    prove entries[..at + 1] == entries[..at] + [entry]
     code = entry_code(entry)
     if code == unmapped { count -= 1 } else { codes[entry_label(entry)] = code }
   }

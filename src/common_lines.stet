@@ -16,7 +16,7 @@ import ./actions { Action, label_count, port_count }
 import ./batches {
   Batch, Entry, Single, coded_rules, entry_code, entry_label, long_labels, long_rules,
 }
-import ./codes { Code, coded_ports, decode, first_port, long, pop, unmapped }
+import ./codes { Code, coded_ports, first_port, long, pop, unmapped }
 import ./map_format { has_good_lines, meaning_of, rules_in, rules_on }
 import ./sorted_map { Rule }
 
@@ -165,13 +165,10 @@ fn Window.read_padded(edit self, padded: [u8], size: Size) -> LineCount {
   @fetch_ends(padded, count)
   @match_lines(count)
   @make_entries(count)
-  prove @starts[count] <= size
   prove every line in 0..count {
     @is_right_entry(line, line_at(@starts, padded[margin..margin + size], line))
   } by {
     entry_is_right(self, padded, line)
-    prove line_at(@starts, padded[margin..margin + size], line)
-      == padded[margin + @starts[line]..margin + @starts[line + 1] - 1]
   }
 
   count
@@ -224,9 +221,6 @@ fn Window.fetch_ends(edit self, padded: [u8], count: LineCount) {
 
   @heads[0] = padded.load_le64(margin)
   for line in 0..count {
-    invariant every done in 0..line { @has_ends(padded, done) }
-    invariant @heads[line] == padded.load_le64(margin + @starts[line])
-
     next = margin + Int(@starts[line + 1])
     @middles[line] = padded.load_le64(next - 17)
     @tails[line] = padded.load_le64(next - 9)
@@ -310,8 +304,6 @@ simd fn Window.match_lines(edit self, count: LineCount) {
   claim every line in 0..count { @has_match(line, @kinds[line]) }
 
   for group in 0..(count + 7) / 8 {
-    invariant every line in 0..group * 8 { @has_match(line, @kinds[line]) }
-
     var kinds = [u64(0); 8]
     for k in 0..8 {
       invariant every line in 0..group * 8 { @has_match(line, @kinds[line]) }
@@ -340,6 +332,8 @@ inline fn numbers_of(digits: [u8]) -> [u32; 16] {
   for k in 0..64 { twos[k] = (digits.load_le16(2 * k) *% (10 * 256 + 1)) >> 8 }
   for k in 0..32 { fours[k] = u32(twos[2 * k]) * 100 + u32(twos[2 * k + 1]) }
   for k in 0..16 { eights[k] = fours[2 * k] *% 10_000 +% fours[2 * k + 1] }
+
+  // These steps let the prover follow one row through all three loops.
   prove every k in 0..64 { twos[k] == (digits.load_le16(2 * k) *% (10 * 256 + 1)) >> 8 }
   prove every k in 0..32 { fours[k] == u32(twos[2 * k]) * 100 + u32(twos[2 * k + 1]) }
   prove every k in 0..16 { eights[k] == fours[2 * k] *% 10_000 +% fours[2 * k + 1] }
@@ -359,8 +353,6 @@ simd fn Window.make_entries(edit self, count: LineCount) {
   claim every line in 0..count { @has_entry(line) }
 
   for group in 0..(count + 15) / 16 {
-    invariant every line in 0..group * 16 { @has_entry(line) }
-
     labels = numbers_of(@label_digits[group * 128..group * 128 + 128])
     operands = numbers_of(@operand_digits[group * 128..group * 128 + 128])
     for k in 0..16 {
@@ -417,12 +409,10 @@ fn Window.gather_longs(edit self, count: LineCount) {
       proof next_left(@entries, long, group, from, count, lines)
       lines = masks.clear_first_set_bit(lines)
       proof no_longs_between(@entries, @kinds, @operands, from, line)
-      prove @has_long_action(line)
       @longs.push(@long_single(line))
       spec from = line + 1
     }
 
-    proof next_left(@entries, long, group, from, count, lines)
     proof no_longs_between(@entries, @kinds, @operands, from, min(group * 64 + 64, count))
   }
 }

@@ -79,7 +79,6 @@ pub fn LabelMap.sorted(self) -> SortedMap {
   claim terminates
 
   ranges = @ranges.sorted_by(range => range.first)
-  prove are_from(ranges, @rules)
   var sorted = SortedMap(), next_range = 0, from: Size = 0
   while @next_mapped(from) is some(first) {
     invariant every rule in sorted.rules {
@@ -96,6 +95,8 @@ pub fn LabelMap.sorted(self) -> SortedMap {
     if ranges.get(next_range) is some(range) and range.first == first {
       last = range.last
       next_range += 1
+
+      // So all of the range's labels have one action.
       prove any rule in @rules { rule.first == first and rule.last == last }
     }
 

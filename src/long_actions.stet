@@ -1,5 +1,4 @@
-// The actions that don't fit in a label's byte. Every label has `drop` here until it's given
-// another.
+// The actions that don't fit in a label's byte. A label has `drop` here until it's given another.
 import ./actions { Action, Label, Page, PageNumber, drop, label_count, page_size, top_size }
 import ./sorted_map { Rule }
 
@@ -131,7 +130,8 @@ inline fn LongActions.fill_part(
   }
 
   slot = @own_slot(high)
-  spec before = self
+
+  // The page has a drop left, so no other page shares its slot.
   prove if (old self).is_free(high * page_size + from, high * page_size + to) {
     @get(u32(high * page_size + from)) == drop
       and @pages[slot][from] == drop
@@ -139,9 +139,6 @@ inline fn LongActions.fill_part(
   }
 
   @pages[slot][from..to].fill(action)
-  prove every low in 0..page_size {
-    @pages[slot][low] == if from <= low < to { action } else { before.pages[slot][low] }
-  }
 
   slot
 }

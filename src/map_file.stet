@@ -55,7 +55,6 @@ pub fn parse_slowly(file: [u8]) -> LabelMap fails BadLine {
   claim never panics
 
   rules = plain_parse(file).rules
-  proof apart_in_pairs(rules)
   var builder = Builder()
   for at, rule in rules {
     invariant builder.rules == rules[..at]

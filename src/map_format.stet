@@ -1,5 +1,4 @@
-// What a map file means, as README.md gives it. None of this runs. The readers are proved against
-// it.
+// What a map file means, as README.md gives it. It never runs: the readers are proved against it.
 import ./actions { Action, Label, Port, label_count, port_count }
 import ./sorted_map { Rule, are_apart }
 

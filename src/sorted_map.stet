@@ -38,12 +38,6 @@ pub proof fn apart_in_pairs(rules: [Rule]) {
     prove every label: Label {
       times_mapped(rules, label) == times_mapped(rest, label) + Int(last.covers(label))
     }
-
-    prove every rule in rest {
-      if rule.first <= last.last and last.first <= rule.last {
-        times_mapped(rules, max(rule.first, last.first)) > 1
-      }
-    }
   }
 }
 

@@ -15,8 +15,6 @@ pub proof fn entries_match_rules(batch: Batch) {
     split_entries(batch.entries, label)
     count_longs(batch.longs, label)
   }
-
-  split_entries(batch.entries, 0)
 }
 
 proof fn split_entries(entries: [Entry], label: Label) {
@@ -56,12 +54,5 @@ pub proof fn singles_are_apart(batch: Batch) {
     }
   }
 
-  prove every single in batch.longs { long_labels(batch.entries).has(single.label) }
-
   sorted_map.apart_in_pairs(batch.single_rules())
-  skipped = coded_rules(batch.entries).size
-  prove every i in 0..batch.longs.size {
-    batch.single_rules()[skipped + i].first == batch.longs[i].label
-      and batch.single_rules()[skipped + i].last == batch.longs[i].label
-  }
 }

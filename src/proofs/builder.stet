@@ -57,12 +57,10 @@ proof fn rule_is_given(before: Builder, codes: [Code], longs: LongActions, rule:
 
   claim gives(codes, longs, before.rules + [rule])
 
-  times_add_up(before.rules, [rule])
   prove every label: Label {
     if rule.covers(label) { before.codes[label] == unmapped }
   }
 
-  prove before.longs.is_free(rule.first, rule.last + 1)
   covered_is_mapped(before.rules)
 }
 
@@ -82,7 +80,6 @@ proof fn singles_are_given(before: Builder, codes: [Code], longs: LongActions, b
     before.codes[single.label] == unmapped and codes[single.label] == long
   }
 
-  prove longs_fit(before.longs, batch.longs)
   prove gives(codes, longs, before.rules)
   prove gives(codes, longs, batches.long_rules(batch.longs))
   prove every entry in batch.entries {
@@ -166,9 +163,6 @@ proof fn count_after_fill(before: [Code], codes: [Code], rule: Rule) {
 
   (from, to) = (Int(rule.first), Int(rule.last) + 1)
   prove codes == before[..from] + codes[from..to] + before[to..]
-  prove before == before[..from] + before[from..to] + before[to..]
-  prove mapped_in(codes[from..to]) == to - from
-  count_range(before[from..to], code => code != unmapped)
 }
 
 proof fn ones_are_mapped(bits: u64, codes: [Code]) {

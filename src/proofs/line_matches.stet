@@ -60,11 +60,6 @@ proof fn digits_give_number(values: u64, digits: [u8]) {
   require has_digits(values, digits)
   claim is_decimal(values) and number_in(values) == value_of_digits(digits, 10)
   claim number_in(values) < 10_000_000
-
-  prove number_in(values) == value_of_digits(digits, 10) by {
-    cases digits.size
-    unfold value_of_digits(digits, 10) 8
-  }
 }
 
 // One multiplication joins two digits.
@@ -78,11 +73,6 @@ proof fn pairs_join(digits: [u8], at: Int) {
   claim every k in 0..4 {
     (digits.load_le16(at + 2 * k) *% (10 * 256 + 1)) >> 8
       == 10 * byte_of(values, 2 * k) + byte_of(values, 2 * k + 1)
-  }
-
-  loaded_word_has_bytes(digits, at)
-  prove every k in 0..4 {
-    digits.load_le16(at + 2 * k) == digits[at + 2 * k] + 256 * digits[at + 2 * k + 1]
   }
 }
 
@@ -114,8 +104,6 @@ proof fn first_digits_are_right(text: [u8], at: Int) {
   prove every k in 0..8 {
     if 8 * k < found.bits { '0' <= byte_of(head, k) <= '9' }
   } by bits
-
-  prove (head >> Int(found.bits)) & 0xff == byte_of(head, size)
 }
 
 // `middle` and `tail` have the 15 bytes before `end`.
@@ -136,7 +124,6 @@ proof fn cr_is_skipped(text: [u8], to: Int) {
 
   loaded_word_has_bytes(text, to - 16)
   loaded_word_has_bytes(text, to - 8)
-  prove raw_tail >> 56 == byte_of(raw_tail, 7)
   prove if raw_tail >> 56 == '\r' {
     byte_of(ends.1, 0) == byte_of(raw_middle, 7) and every k in 1..8 {
       byte_of(ends.0, k) == byte_of(raw_middle, k - 1)
@@ -153,7 +140,6 @@ proof fn last_digits_are_right(middle: u64, tail: u64, text: [u8], end: Int) {
   claim found.bits == 8 * size and size < 8
   claim has_digits(found.values, text[end - size..end])
 
-  prove found.bits == 8 * size and size < 8
   prove every k in 0..8 {
     if 8 * k < 64 - found.bits {
       byte_of(found.values, k) == 0
@@ -161,8 +147,6 @@ proof fn last_digits_are_right(middle: u64, tail: u64, text: [u8], end: Int) {
       '0' <= byte_of(tail, k) <= '9' and byte_of(found.values, k) == byte_of(tail, k) - '0'
     }
   } by bits
-
-  prove every at in end - size..end { text[at] == byte_of(tail, at - end + 8) }
 }
 
 proof fn word_is_right(middle: u64, tail: u64, text: [u8], end: Int, size: Int) {
@@ -174,48 +158,13 @@ proof fn word_is_right(middle: u64, tail: u64, text: [u8], end: Int, size: Int) 
   claim if word >> 24 == swap_word { text[word_end - 5..word_end] == word_for(swap_line) }
   claim if word >> 40 == pop_word { text[word_end - 3..word_end] == word_for(pop_line) }
 
-  prove every k in 0..8 {
-    byte_of(word, k)
-      == if k < size { byte_of(middle, 8 - size + k) } else { byte_of(tail, k - size) }
-  } by {
-    cases size
-  }
-
   prove every k in 0..8 { byte_of(word, k) == text[word_end - 8 + k] }
-  prove if word == forward_word {
-    every k in 0..8 { byte_of(word, k) == word_for(forward_line)[k] }
-  }
-
-  prove if word >> 24 == swap_word {
-    every k in 0..5 { byte_of(word, k + 3) == word_for(swap_line)[k] }
-  }
-
-  prove if word >> 40 == pop_word {
-    every k in 0..3 { byte_of(word, k + 5) == word_for(pop_line)[k] }
-  }
 }
 
 proof fn word_comes_first(word: [u8], rest: [u8]) {
   require word.size > 0, every byte in word { byte > ' ' }
   require rest.is_empty() or rest[0] is ' ' | '\r'
   claim (word + rest).word_list() == [word] + rest[min(1, rest.size)..].word_list()
-
-  prove (word + rest).word_start(0) == 0
-  prove (word + rest).word_end(1) == word.size
-  prove (word + rest)[word.size..] == rest
-
-  if not rest.is_empty() { space_is_skipped(rest) }
-}
-
-proof fn space_is_skipped(text: [u8]) {
-  require text.size > 0 and text[0] is ' ' | '\r'
-  claim text.word_list() == text[1..].word_list()
-
-  start = text.word_start(0)
-  prove text[1..].word_start(0) == start - 1
-  if start < text.size {
-    prove text[1..].word_end(start) == text.word_end(start + 1) - 1
-  }
 }
 
 proof fn spelling_is_match(label: [u8], kind: Int, operand: [u8], ending: [u8]) {
@@ -228,20 +177,12 @@ proof fn spelling_is_match(label: [u8], kind: Int, operand: [u8], ending: [u8]) 
   spec line = label + " ".bytes + word_for(kind) + operand + ending
   claim is_match(line, kind, value_of_digits(label, 10), value_of_digits(operand, 10))
 
-  prove not line.has('#')
   prove line.cut('#').0 == line
-  prove not label.has('-')
   prove label.cut('-').0 == label and label.cut('-').1 is none
   prove label.parse_digits(10) == value_of_digits(label, 10)
-  prove line == label + (" ".bytes + word_for(kind) + operand + ending)
-  word_comes_first(label, " ".bytes + word_for(kind) + operand + ending)
   prove line.word_list() == [label] + (word_for(kind) + operand + ending).word_list()
-  if kind == pop_line {
-    word_comes_first(word_for(kind), ending)
-    prove line.word_list() == [label, word_for(kind)]
-  } else {
+  if kind != pop_line {
     name = word_for(kind)[..word_for(kind).size - 1]
-    prove word_for(kind) + operand + ending == name + (" ".bytes + operand + ending)
     word_comes_first(name, " ".bytes + operand + ending)
     word_comes_first(operand, ending)
     prove line.word_list() == [label, name, operand]
@@ -281,9 +222,7 @@ proof fn match_is_right(text: [u8], from: Int, to: Int) {
   (space, word_end) = (from + found.label.bits / 8, end - found.operand.bits / 8)
   prove space + 1 + word_for(found.kind).size == word_end
   prove text[space + 1..word_end] == word_for(found.kind)
-  prove text[space] == ' '
   (label, operand) = (text[from..space], text[word_end..end])
-  prove text[from..to] == label + " ".bytes + word_for(found.kind) + operand + text[end..to]
   digits_give_number(found.label.values, label)
   digits_give_number(found.operand.values, operand)
   spelling_is_match(label, found.kind, operand, text[end..to])

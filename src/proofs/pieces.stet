@@ -26,13 +26,6 @@ proof fn own_lines_are_piece(file: [u8], start: Int, text: [u8]) {
       is some(lines) {
     lines == piece_at(file, start)
   }
-
-  own_end = min(piece_size, text.size)
-  end = own_end + text[own_end..].find_or_end('\n')
-  if end == text.size and text.size == piece_size + overlap { return }
-  prove file[start + own_end..].find_or_end('\n') == end - own_end
-  prove file[start..].find_or_end('\n') == text.find_or_end('\n')
-  prove line_after(file, start + piece_size) == start + min(end + 1, text.size)
 }
 
 // No line is left out of the pieces, cut in two or read twice.
@@ -60,7 +53,6 @@ proof fn pieces_add_up(file: [u8], count: Int) {
   before = file[..line_after(file, start)]
   prove starts_up_to(count) == starts_up_to(count - 1) + [start]
   prove line_after(file, start) <= line_after(file, start + piece_size)
-  prove done == before + piece_at(file, start)
   texts_join(before, piece_at(file, start))
 }
 

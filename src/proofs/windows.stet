@@ -44,20 +44,11 @@ proof fn scan_one(starts: [Offset], count: Int, text: [u8], base: Int, ends: u64
 
   if ends != 0 {
     first = ends.trailing_zeros()
-    prove first < 64 and has_bit(ends, first)
     prove every k in 0..64 {
       has_bit(ends & (ends -% 1), k) == (k > first and has_bit(ends, k))
     }
 
-    prove every k in 0..first { not has_bit(ends, k) }
-    prove every byte in starts[count]..base + first { text[byte] != '\n' } by {
-      prove byte < base or not has_bit(ends, byte - base)
-    }
-
-    prove are_starts(next, count + 1, text)
-    prove every byte in base + first + 1..base + 64 {
-      (text[byte] == '\n') == has_bit(ends & (ends -% 1), byte - base)
-    }
+    prove every byte in starts[count]..base + first { text[byte] != '\n' }
   }
 }
 
@@ -181,8 +172,6 @@ proof fn next_left(entries: [Entry], code: Code, group: Int, from: Int, count: I
       and entry_code(entries[line]) == code
       and are_left(entries, code, group, line + 1, count, masks.clear_first_set_bit(lines))
   }
-
-  prove every at in from..line { not has_bit(lines, at - group * 64) }
 }
 
 // The singles of the `long` lines that come before line `to`.
