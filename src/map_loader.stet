@@ -73,6 +73,9 @@ fn read_pieces(path: Path) -> LabelMap? {
         Builder(),
         start => read_piece(file, start),
         (edit builder, take batch) => {
+          // No piece's rules are lost. That the fold adds each piece once is only tested.
+          claim builder.rules == old builder.rules + (old batch).all_rules()
+
           builder.add_batch(batch)
           Spares.give_back(batch)
         },
