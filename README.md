@@ -55,15 +55,27 @@ load/ reads and compiles a busy router's map of 400,000 lines 100 times, half of
 On four cores it took about 2.6 s and 9 MB. Reading and compiling the map took 3 to 4 ms each time, and the lookups took 2.2 s.
 
 ## What's proved
-Reading a map notes an action for each label that it has. For every map, once it has been read:
-- Compiling doesn't panic, and the table gives the noted action for every label from 0 to 2^20 - 1.
-- The binary search gives the same action as the table. For a range, that rests on a check that its labels all have one action, which is made whenever `bench` builds the sorted map.
-- A label for which nothing was noted is dropped.
+src/map_format.stet says what a map file means, and the proofs start from there. For every file:
+- **It's used as it's written, or refused.** The vector reader and the plain one both accept a file exactly if every line is good and no label is mapped twice. The map then has just the file's rules, so no line is skipped. For a large file, see below.
+- **The table follows the rules.** Each label of each rule gets that rule's action, and every other label from 0 to 2^20 - 1 is dropped.
+- The binary search gives the same answer as the table, for every value.
 - No two stored pages have the same contents.
 - Both lookups reject exactly the values outside 20 bits, and never index out of range or panic.
 - Neither lookup allocates or frees memory.
+- Parsing, building the map, compiling it and building the sorted map never panic, unless memory runs out.
+- `lookup` prints the rules' answer for each value, in order, and exits with 1 exactly if it rejected one.
+- A timed pass of either method adds up the actions that the rules give its labels.
+- The map's counts of rules and of mapped labels are right.
+
+**The proof has one gap for a file of over 128 KB.** It's proved that the pieces have each line once, that a piece gives just its lines' rules if the file doesn't change meanwhile, and that adding a piece to the map adds just its rules. The code that joins these up, by having the cores read and add every piece once, is only tested, with simulated orders and disk failures, and with the built program.
+
+## What's checked as it runs
+Each pass that `bench` times has to come to the same checksum as the map's own actions for that stream, or the program panics. So the two methods can't quietly be timed on labels that have other answers.
 
 ## What's only tested
-Reading the map file, which includes noting each rule's action for just its own labels, and refusing a label that's mapped twice. The tests compare that with a plain reader, which sorts the rules.
+- That src/map_format.stet is the format that's described above, and that an action is printed as it's written there.
+- The line and the reason that are given when a file is refused.
+- That the vectors read the common lines themselves, and that the search has one item for each rule. Only the times depend on these.
+- The command line, opening the file, the rest of the size report, the streams, the timing, and what `size` and `bench` print.
 
-The figures in the size report, the streams, the timing and all that's printed are also only tested. One script looks up every label of the largest map with the built program, and another runs a map with every kind of line.
+One script looks up every label of the largest map with the built program, and another runs a map with every kind of line.
