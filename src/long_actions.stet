@@ -4,7 +4,7 @@ import ./sorted_map { Rule }
 
 // Each page of labels has a slot, which is the position of its actions.
 pub type LongActions { slots: [u16; top_size], pages: List<Page> }
-  where pages.size > 0 and every slot in slots { slot < pages.size }
+  claim @pages.size > 0 and every slot in @slots { slot < @pages.size }
   // Slot 0 is all drops.
   claim every action in @pages[0] { action == drop }
   // Any other slot is shared only if it has no drop left, so only an overlap could write to it.
