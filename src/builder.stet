@@ -74,6 +74,8 @@ fn set_codes(entries: [Entry], edit codes: [Code]) -> Int {
     // The entries that are left are counted as rules until they're seen.
     invariant count - (entries.size - at)
       == entries[..at].count(other => entry_code(other) != unmapped)
+
+    // The entries so far are written, and the count shows whether any of them overlapped.
     invariant has_entered(old codes, codes, entries[..at], count - (entries.size - at))
 
     proof enter_one(old codes, codes, entries[..at], count - (entries.size - at), entry)

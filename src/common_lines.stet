@@ -333,9 +333,13 @@ inline fn numbers_of(digits: [u8]) -> [u32; 16] {
   for k in 0..32 { fours[k] = u32(twos[2 * k]) * 100 + u32(twos[2 * k + 1]) }
   for k in 0..16 { eights[k] = fours[2 * k] *% 10_000 +% fours[2 * k + 1] }
 
-  // These steps let the prover follow one row through all three loops.
+  // The prover follows one row through each loop: pairs of digits,
   prove every k in 0..64 { twos[k] == (digits.load_le16(2 * k) *% (10 * 256 + 1)) >> 8 }
+
+  // then fours,
   prove every k in 0..32 { fours[k] == u32(twos[2 * k]) * 100 + u32(twos[2 * k + 1]) }
+
+  // and then all eight.
   prove every k in 0..16 { eights[k] == fours[2 * k] *% 10_000 +% fours[2 * k + 1] }
   prove every k in 0..16 {
     if is_decimal(digits.load_le64(8 * k)) { eights[k] == number_in(digits.load_le64(8 * k)) }

@@ -34,7 +34,6 @@ pub proof fn apart_in_pairs(rules: [Rule]) {
   if rules.last() is some(last) {
     rest = rules[..rules.size - 1]
     apart_in_pairs(rest)
-    prove rules == rest + [last]
     prove every label: Label {
       times_mapped(rules, label) == times_mapped(rest, label) + Int(last.covers(label))
     }

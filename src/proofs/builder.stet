@@ -82,9 +82,6 @@ proof fn singles_are_given(before: Builder, codes: [Code], longs: LongActions, b
 
   prove gives(codes, longs, before.rules)
   prove gives(codes, longs, batches.long_rules(batch.longs))
-  prove every entry in batch.entries {
-    if entry_code(entry) > long { codes[entry_label(entry)] == entry_code(entry) }
-  }
 
   prove gives(codes, longs, batches.coded_rules(batch.entries))
 }
