@@ -9,6 +9,7 @@ fn with_tool(scene: fn()) {
       ("edge.map", "0 pop\n100-199 swap 2000\n1024-2047 forward 7\n"),
       ("twice.map", "1-9 pop\n5 drop\n"),
       ("empty.map", ""),
+      ("cr.map", "# Tunnels\r16 pop\r17 swap 18\r"),
     ],
     scene,
   )
@@ -69,6 +70,15 @@ test "a map that can't be used gives no answers" with scenarios {
 
     expect run_command("lookup no.map 1")
       == CommandResult { exit_code: 2, stderr: "labeltable: no.map: no such file or folder\n" }
+  })
+}
+
+test "a map whose lines end with CR alone isn't taken for one long comment" with scenarios {
+  with_tool(() => {
+    expect run_command("lookup cr.map 16") == CommandResult {
+      exit_code: 2,
+      stderr: "labeltable: cr.map: line 1: a line has to end with LF or CR LF, and not CR alone\n",
+    }
   })
 }
 
