@@ -93,6 +93,41 @@ test "a map reads back from its lines in any order" (stretches: List<Stretch>, s
   expect parse(lines.join("\n")).sorted().rules == map.rules
 }
 
+// The ways that editors and file transfers end a line.
+table Ending | text: Str | is_usual: Bool {
+  lf         | "\n"      | true
+  cr_lf      | "\r\n"    | true
+  cr         | "\r"      | false
+  lf_cr      | "\n\r"    | false
+  cr_cr_lf   | "\r\r\n"  | false
+}
+
+// A line as its writer sees it. The comment may look like a rule.
+data Written { operation: Operation?, has_comment: Bool, ending: Ending }
+
+// This starts from what the writer meant, and owes nothing to map_format or to either reader.
+test "a file has every rule that was written or is refused, however its lines end" (
+  lines: List<Written>,
+) {
+  var file = "", rules = List<Rule>()
+  for at, line in lines {
+    if line.operation is some(operation) {
+      rules.push(Rule { first: u32(at), last: u32(at), action: Action(operation) })
+      file.add("{at} {Action(operation)}")
+    }
+
+    if line.has_comment { file.add(" # {at} pop") }
+    file.add(line.ending.text)
+  }
+
+  map = parse(file) catch _ {
+    expect not lines.all(line => line.ending.is_usual)
+    return
+  }
+
+  expect map.sorted().rules == rules
+}
+
 // What a reader makes of a file: its rules, or the message with which it's refused.
 fn outcome(read_rules: fn() -> List<Rule> fails BadLine) -> (List<Rule>, Text) {
   (read_rules(), "") catch e { ([], "{e}") }
