@@ -27,7 +27,7 @@ Build it with `stet build -o tmp/labeltable`.
 `size MAP` prints just the first five lines of `bench`. The exit code is 1 if `lookup` rejected a value, and 2 if the arguments or the map can't be used.
 
 ## The map file
-Each line has a label, or a range that includes both its ends, and then an action. Lines may come in any order, and `#` begins a comment.
+Each line has a label, or a range that includes both its ends, and then an action. Lines may come in any order, and `#` begins a comment. They end with LF or CR LF, and a CR in the middle of one makes it a bad line.
 
     16001        swap 17001
     0            pop

@@ -14,6 +14,7 @@ import ./map_format { has_good_lines, is_valid, meaning_of, rules_in, rules_on }
 import ./sorted_map { SortedMap, Rule, apart_in_pairs, are_apart }
 
 pub type Problem =
+  | lone_cr
   | bad_label
   | bad_port
   | backward_range
@@ -26,6 +27,7 @@ pub data BadLine { line: Int, problem: Problem }
 pub BadLine is Shown {
   fn text(self) -> Text {
     reason = match @problem {
+      :lone_cr => "a line has to end with LF or CR LF, and not CR alone"
       :bad_label => "expected a label from 0 to {label_count - 1}"
       :bad_port => "expected a port from 0 to {port_count - 1}"
       :backward_range => "the range ends before it begins"
@@ -139,6 +141,9 @@ fn parse_line(text: [u8]) -> Rule? fails Problem {
     :rule(rule) => succeeds and result == rule
     :bad => fails
   }
+
+  // An editor may show this as two lines, and a comment on the first would hide the second.
+  if text.trim().has('\r') { fail Problem.lone_cr }
 
   (content, _) = text.cut('#')
   var words = content.words()

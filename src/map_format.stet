@@ -18,6 +18,7 @@ pub spec fn rules_on(line: [u8]) -> [Rule] {
 }
 
 pub spec fn meaning_of(line: [u8]) -> Meaning {
+  if line.trim().has('\r') { return :bad }
   words = line.cut('#').0.word_list()
   if words.is_empty() { return :blank }
   (first_digits, last_digits) = words[0].cut('-')
