@@ -1,0 +1,26 @@
+#!/bin/sh
+# Runs the built program, $PROGRAM, with an output that can't be written, and with a slow reader.
+set -eu
+
+echo '16 pop' > one.map
+
+expect_lost() {
+  code=0
+  "$PROGRAM" "$@" > /dev/full 2> errors || code=$?
+  [ $code = 101 ] || { echo "$1 exited with $code, though its output was lost"; exit 1; }
+  [ "$(wc -l < errors)" = 1 ]
+}
+
+expect_lost size one.map
+expect_lost lookup one.map 16
+expect_lost lookup one.map 16 1048576
+expect_lost lookup one.map 1048576 $(seq 30000)
+
+# These answers are more than a pipe holds. Waiting for the reader loses none of them.
+{
+  code=0
+  "$PROGRAM" lookup one.map 1048576 $(seq 30000) || code=$?
+  echo "exit $code"
+} | { sleep 3; cat; } > out
+[ "$(wc -l < out)" = 30002 ]
+[ "$(tail -n 1 out)" = "exit 1" ]
