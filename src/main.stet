@@ -105,6 +105,11 @@ fn run(command: Command) -> u8 {
 }
 
 fn main() -> u8 {
+  // A command exits with 0 or 1 only if all that it printed was written.
+  claim if result <= 1 {
+    after Console.print(_) returned _ { Stdout.flush returned :done }
+  }
+
   command = cli.read<Command>("labeltable") catch e { return cli.report(e) }
   run(command) catch e {
     io.report(2, "labeltable: {system.unquoted_line(e.message)}")
