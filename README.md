@@ -24,7 +24,7 @@ Build it with `stet build -o tmp/labeltable`.
     12345 drop
     1048576 rejected: not a 20-bit label
 
-`size MAP` prints just the first five lines of `bench`. The exit code is 1 if `lookup` rejected a value, and 2 if the arguments or the map can't be used.
+`size MAP` prints just the first five lines of `bench`. The exit code is 1 if `lookup` rejected a value, and 2 if the arguments or the map can't be used. If output was lost it's 101 instead, as on a full disk, or 141 for a pipe that was closed.
 
 ## The map file
 Each line has a label, or a range that includes both its ends, and then an action. Lines may come in any order, and `#` begins a comment. They end with LF or CR LF, and a CR in the middle of one makes it a bad line.
@@ -63,7 +63,8 @@ src/map_format.stet says what a map file means, and the proofs start from there.
 - Both lookups reject exactly the values outside 20 bits, and never index out of range or panic.
 - Neither lookup allocates or frees memory.
 - Parsing, building the map, compiling it and building the sorted map never panic, unless memory runs out.
-- `lookup` prints the rules' answer for each value, in order, and exits with 1 exactly if it rejected one.
+- `lookup` prints the rules' answer for each value, in order, and its result is 1 exactly if it rejected one. Making that the exit code is only tested.
+- No command exits with 0 or 1 unless all that it printed was written.
 - A timed pass of either method adds up the actions that the rules give its labels.
 - The map's counts of rules and of mapped labels are right.
 

@@ -1,5 +1,5 @@
-// The command line. It exits with 1 if a value was rejected, and with 2 if the arguments or the map
-// can't be used.
+// The command line. It exits with 1 if a value was rejected, with 2 if the arguments or the map
+// can't be used, and with 101 if output was lost.
 import cli
 import io
 import system
@@ -111,7 +111,11 @@ fn main() -> u8 {
   }
 
   command = cli.read<Command>("labeltable") catch e { return cli.report(e) }
-  run(command) catch e {
-    io.report(2, "labeltable: {system.unquoted_line(e.message)}")
+  exit_code = run(command) catch e {
+    return io.report(2, "labeltable: {system.unquoted_line(e.message)}")
   }
+
+  // Left to the runtime, lost output would only change an exit code of 0.
+  if Stdout.flush() is not :done { return io.report(101, "labeltable: output was lost") }
+  exit_code
 }
