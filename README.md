@@ -68,7 +68,7 @@ src/map_format.stet says what a map file means, and the proofs start from there.
 - A timed pass of either method adds up the actions that the rules give its labels.
 - The map's counts of rules and of mapped labels are right.
 
-**The proof has one gap for a file of over 128 KB.** It's proved that the pieces have each line once, that a piece gives just its lines' rules if the file doesn't change meanwhile, and that adding a piece to the map adds just its rules. The code that joins these up, by having the cores read and add every piece once, is only tested, with simulated orders and disk failures, and with the built program.
+**A file of over 128 KB** is proved to give a map of just its rules too, as long as nothing changes it while its pieces are read. That takes Stet's word that work on several cores has a plain loop's result. Cutting the file into pieces and sharing them out isn't proved never to panic.
 
 ## What's checked as it runs
 Each pass that `bench` times has to come to the same checksum as the map's own actions for that stream, or the program panics. So the two methods can't quietly be timed on labels that have other answers.

@@ -14,14 +14,17 @@ const piece_size = 1 << 17
 const overlap = 4096
 
 pub fn read(path: Path) -> LabelMap fails io.Error | BadLine {
-  // Unless the pieces gave it, the map has just the rules that were in the file.
+  // The map has just the rules that were in the file. If the pieces gave it, that's so as long as
+  // nothing changed the file meanwhile.
+  claim never uses files except [files.read]
   claim if succeeds {
-    (any read_pieces(from) returned found {
-      from == path and found is some(map) and map.rules == result.rules
-    })
-      or any io.read(from, _) returned file {
-        from == path and is_valid(file) and is_permutation(result.rules, rules_in(file))
-      }
+    (any io.read(from, _) returned file { from == path and is_map_of(result, file) })
+      or (any read_pieces(from) returned found {
+        from == path and found is some(map) and map.rules == result.rules
+      })
+        and every contents: List<u8> {
+          if io.holds(path.display(), contents) { is_map_of(result, contents) }
+        }
   }
 
   // A valid file is never called bad.
@@ -34,6 +37,10 @@ pub fn read(path: Path) -> LabelMap fails io.Error | BadLine {
   // Whatever stopped the pieces, reading the file whole gets past it, or says what's wrong.
   found: LabelMap? = read_pieces(path) catch _ { none }
   found else map_file.parse_slowly(io.read(path))
+}
+
+spec fn is_map_of(map: LabelMap, file: [u8]) -> Bool {
+  is_valid(file) and is_permutation(map.rules, rules_in(file))
 }
 
 // This is false for a pipe, which can only be read once.
@@ -63,27 +70,56 @@ fn SpareBatches.give_back(edit self, take batch: Batch) { @batches.push(batch) }
 
 // Returns none if a label is mapped twice.
 fn read_pieces(path: Path) -> LabelMap? {
+  // The file is used as it's written, or refused, if nothing changes it meanwhile.
+  claim never uses files except [files.read]
+  claim every contents: List<u8> {
+    if succeeds and io.holds(path.display(), contents) {
+      if result is some(map) { is_map_of(map, contents) } else { not is_valid(contents) }
+    }
+  }
+
   file = io.open(path)
   builder = file.fail_if_changed(() => {
     starts = piece_starts(file.size())
-    with Spares = SpareBatches() {
-      cores.fold(
-        starts,
-        :any_order,
-        Builder(),
-        start => read_piece(file, start),
-        (edit builder, take batch) => {
-          // No piece's rules are lost. That the fold adds each piece once is only tested.
-          claim builder.rules == old builder.rules + (old batch).all_rules()
-
-          builder.add_batch(batch)
-          Spares.give_back(batch)
-        },
-      )
-    }
+    with Spares = SpareBatches() { add_pieces(file, starts) }
   })
 
+  prove every contents: List<u8> {
+    if io.holds(file.name, contents) {
+      has_good_lines(contents) and is_permutation(builder.rules, rules_in(contents))
+    }
+  } by {
+    pieces_have_every_line(contents)
+  }
+
   builder.finish()
+}
+
+fn add_pieces(file: io.File, starts: [Int]) -> Builder {
+  // Each piece is read and added once. A proof can only follow a fold that adds in order.
+  claim never uses files except [files.read]
+  claim every contents: List<u8> {
+    if succeeds
+        and io.holds(file.name, contents)
+        and (every start in starts { start < contents.size }) {
+      (every start in starts { has_good_lines(piece_at(contents, start)) })
+        and is_permutation(
+          result.rules,
+          starts.flat_map(start => rules_in(piece_at(contents, start))),
+        )
+    }
+  }
+
+  cores.fold(
+    starts,
+    :in_order,
+    Builder(),
+    start => read_piece(file, start),
+    (edit builder, take batch) => {
+      builder.add_batch(batch)
+      Spares.give_back(batch)
+    },
+  )
 }
 
 fn piece_starts(file_size: Int) -> List<Int> {
