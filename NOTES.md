@@ -4,6 +4,7 @@
 - **What is a uniform stream uniform over?** Over all 2^20 labels, a sparse map would make it a second mostly-unmapped stream. So it's uniform over the labels that are in the map.
 - **What is "the number of shared pages"?** It's taken to be the stored pages that two or more top entries point to. The report also says how many top entries point to them.
 - **What does a map file look like?** The spec gives no format, so README.md defines one. A swap has only a new label, and a forward has only a port.
+- **May a map be overwritten while it's being read?** It's taken that a new map is renamed over the old one, which is safe. A file that's overwritten in place is read again if its size or time changes. But a write that's already under way, or that keeps the size and comes within a tick of the disk's clock, can give a mix of the two maps. To rule that out, the format would need a checksum, or writers a lock.
 
 ## Rules that must always hold
 1. For every label from 0 to 2^20 - 1, the table gives the same action as the sorted map.

@@ -36,6 +36,8 @@ Each line has a label, or a range that includes both its ends, and then an actio
 
 Numbers are decimal. A label is from 0 to 1,048,575, and a port from 0 to 1,073,741,823. A bad line, or a label that's mapped twice, refuses the whole file, and the message gives the line.
 
+To change a map that may be in use, write a new file and rename it over the old one.
+
 A file of over 128 KB is read in pieces on all cores, or on as many as `STET_CORES` says. A line is read fastest if it pops, swaps or forwards one label, with single spaces and no comment.
 
 ## The benchmark
@@ -77,6 +79,7 @@ Each pass that `bench` times has to come to the same checksum as the map's own a
 - That src/map_format.stet is the format that's described above, and that an action is printed as it's written there.
 - The line and the reason that are given when a file is refused.
 - That the vectors read the common lines themselves, and that the search has one item for each rule. Only the times depend on these.
+- That a large file is read again if its size or time changes while its pieces are read.
 - The command line, opening the file, the rest of the size report, the streams, the timing, and what `size` and `bench` print.
 
 One script looks up every label of the largest map with the built program, and another runs a map with every kind of line.

@@ -1,5 +1,6 @@
 // These tests run the real main on a simulated machine.
-import server/scenarios { CommandResult, run_command }
+import sim
+import server/scenarios { CommandResult, run_command, wait, write_file }
 
 fn with_tool(scene: fn()) {
   scenarios.run(
@@ -79,6 +80,31 @@ test "a map whose lines end with CR alone isn't taken for one long comment" with
       exit_code: 2,
       stderr: "labeltable: cr.map: line 1: a line has to end with LF or CR LF, and not CR alone\n",
     }
+  })
+}
+
+// Its two rules are in the first and the last of seven pieces, which are read at different times.
+fn large_map(action: Str) -> Text {
+  "1 {action}\n" + "{"#".repeat(3000)}\n".repeat(300) + "2 {action}\n"
+}
+
+// The proofs are only for a large file that stays as it is.
+test "a map that's rewritten while it's read is the old one or the new, never a mix"
+    with scenarios {
+  with_tool(() => {
+    write_file("large.map", large_map("swap 5"))
+    wait(1s)  // Within a tick of the disk's clock, a change wouldn't show (see NOTES.md).
+    operation = each(1..=20)
+    (outcome, rewrite) = sim.pause_at_file_operation(
+      operation,
+      1m,
+      () => run_command("lookup large.map 1 2"),
+      _ => io.open_to_write("large.map").write_at(0, large_map("swap 6")),
+    )
+
+    if operation == 20 { expect rewrite is none }  // So no operation was left out.
+    expect outcome.exit_code == 0
+    expect outcome.stdout is "1 swap 5\n2 swap 5\n" | "1 swap 6\n2 swap 6\n"
   })
 }
 
