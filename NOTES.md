@@ -19,6 +19,8 @@
 - A label that's mapped twice is refused even if both lines give the same action.
 - A label with an explicit `drop` counts as mapped, in the report and in the streams.
 - The page of drops is stored and counted like any other, and only if some top entry points to it.
+- A map that begins with a byte-order mark is refused, as having a bad label on line 1.
+- Unicode's own line separators, such as U+2028, don't end a line or a comment.
 - An empty map is valid. If a map has no mapped labels, or no unmapped ones, the streams use the kind that it has, and the `mapped` column shows that.
 - A speedup is shown as `unclear` if the gap between the two times may be noise.
 - An operand of `lookup` that isn't a signed 64-bit integer is a bad argument (exit code 2), and no label is answered.

@@ -66,14 +66,14 @@ src/map_format.stet says what a map file means, and the proofs start from there.
 - Neither lookup allocates or frees memory.
 - Parsing, building the map, compiling it and building the sorted map never panic, unless memory runs out.
 - `lookup` prints the rules' answer for each value, in order, and its result is 1 exactly if it rejected one. Making that the exit code is only tested.
-- No command exits with 0 or 1 unless all that it printed was written.
+- A command exits with 0 or 1 only if the lines that it printed were flushed without a failure.
 - A timed pass of either method adds up the actions that the rules give its labels.
 - The map's counts of rules and of mapped labels are right.
 
 **A file of over 128 KB** is proved to give a map of just its rules too, as long as nothing changes it while its pieces are read. That takes Stet's word that work on several cores has a plain loop's result. Cutting the file into pieces and sharing them out isn't proved never to panic.
 
 ## What's checked as it runs
-Each pass that `bench` times has to come to the same checksum as the map's own actions for that stream, or the program panics. So the two methods can't quietly be timed on labels that have other answers.
+Each pass that `bench` times has to come to the same checksum as the map's own actions for that stream, or the program panics. The checksum is a sum, so it doesn't check each answer, or the order of the labels.
 
 ## What's only tested
 - That src/map_format.stet is the format that's described above, and that an action is printed as it's written there.

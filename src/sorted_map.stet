@@ -34,6 +34,8 @@ pub proof fn apart_in_pairs(rules: [Rule]) {
   if rules.last() is some(last) {
     rest = rules[..rules.size - 1]
     apart_in_pairs(rest)
+
+    // The last rule adds one to the count of each of its own labels.
     prove every label: Label {
       times_mapped(rules, label) == times_mapped(rest, label) + Int(last.covers(label))
     }
