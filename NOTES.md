@@ -1,10 +1,8 @@
 # Notes
 
 ## Open questions about the spec
-- **What is a uniform stream uniform over?** Over all 2^20 labels, a sparse map would make it a second mostly-unmapped stream. So it's uniform over the labels that are in the map.
-- **What is "the number of shared pages"?** It's taken to be the stored pages that two or more top entries point to. The report also says how many top entries point to them.
-- **What does a map file look like?** The spec gives no format, so README.md defines one. A swap has only a new label, and a forward has only a port.
-- **May a map be overwritten while it's being read?** It's taken that a new map is renamed over the old one, which is safe. A file that's overwritten in place is read again if its size or time changes. But a write that's already under way, or that keeps the size and comes within a tick of the disk's clock, can give a mix of the two maps. To rule that out, the format would need a checksum, or writers a lock.
+- **Is a symbolic link to a table "an ordinary file"?** It's taken to be what it leads to. So `compile` replaces that table and keeps the link, and refuses a link to anything else, or to nothing.
+- **What if the disk fails just after TABLE was replaced?** A router may have read the new table by then, and exit code 2 would say that the old one is still there. So `compile` succeeds, and warns on standard error that a power cut may bring back the old one.
 
 ## Rules that must always hold
 1. For every label from 0 to 2^20 - 1, the table gives the same action as the sorted map.
@@ -13,8 +11,17 @@
 4. A lookup never allocates.
 5. A value outside 20 bits is rejected before anything is indexed. It's never cut down to some other label.
 6. My map is used as I wrote it, or refused. No line is skipped, and none overrides another.
+7. A table file that I compile gives every label just the action that my map gives it.
+8. A table file is used exactly as it was written, or refused. No file, however damaged, crashes the program.
+9. TABLE is always the whole old file or the whole new one.
+
+Rules 1 to 5 also hold for a table that's read from a file.
 
 ## Other rules
+- The uniform stream is uniform over the labels that are in the map, and not over all 2^20.
+- The shared pages are the stored pages that two or more top entries point to. The report also says how many top entries point to them.
+- A map file is as README.md defines it. A swap has only a new label, and a forward has only a port.
+- A new map is renamed over the old one. A file that's overwritten in place is read again if its size or time changes. But a write that's already under way, or that keeps the size and comes within a tick of the disk's clock, can give a mix of the two maps.
 - Labels 0 to 15, which MPLS reserves, get no special treatment. They drop unless the map has them.
 - A label that's mapped twice is refused even if both lines give the same action.
 - A label with an explicit `drop` counts as mapped, in the report and in the streams.
@@ -24,3 +31,6 @@
 - An empty map is valid. If a map has no mapped labels, or no unmapped ones, the streams use the kind that it has, and the `mapped` column shows that.
 - A speedup is shown as `unclear` if the gap between the two times may be noise.
 - An operand of `lookup` that isn't a signed 64-bit integer is a bad argument (exit code 2), and no label is answered.
+- `compile` prints after it has replaced TABLE. So if its output is lost (exit code 101 or 141), TABLE is the new one.
+- `compile` replaces a damaged table file too, so long as it begins with `LBLTABLE`. It looks just before it writes, so it misses a file that another program puts there in between.
+- If both of `diff`'s files are bad, it names the table file.
