@@ -40,6 +40,20 @@ To change a map that may be in use, write a new file and rename it over the old 
 
 A file of over 128 KB is read in pieces on all cores, or on as many as `STET_CORES` says. A line is read fastest if it pops, swaps or forwards one label, with single spaces and no comment.
 
+## The table file
+Every number is unsigned and little-endian.
+
+| Offset | Bytes | What it holds |
+|-|-|-|
+| 0 | 8 | The ASCII letters `LBLTABLE` |
+| 8 | 4 | The version, 1 |
+| 12 | 4 | The number of stored pages, N |
+| 16 | 8,192 | The 4,096 top entries, two bytes each. Each is a page's number |
+| 8,208 | 1,024 × N | The pages, each of 256 four-byte actions |
+| 8,208 + 1,024 × N | 4 | The checksum: gzip's CRC-32 of everything before it |
+
+Pages are numbered from 0, in the order that the top entries first use them. Each is used, and no two are the same. An action's low two bits are 0 for drop, 1 for pop, 2 for swap and 3 for forward. The other 30 are the new label or the port, or else zero. So maps that give every label the same action give the same bytes.
+
 ## The benchmark
 - **uniform** draws evenly from the labels in the map.
 - **clustered** comes in bursts of 256, each drawn from 32 neighboring mapped labels.

@@ -1,6 +1,6 @@
 // The two-level table. A label's high bits choose an entry of the top array, which names a page,
 // and its low bits choose an action in that page.
-import ./actions { Action, Label, Page, drop, page_size, top_size }
+import ./actions { Action, Label, Page, PageNumber, drop, page_size, top_size }
 import ./label_map { LabelMap }
 import ./sorted_map { action_in }
 
@@ -13,7 +13,7 @@ pub const page_bytes = page_size * 4
 // The pages lie end to end in `actions`. A top entry says how many pages its page is from where it
 // would be in a flat table, so a lookup adds the whole label, and needn't cut out the low bits.
 // The `where` is what lets a lookup go without a test of that index.
-pub type PageTable { top: [i16; top_size], actions: List<Action> }
+pub type PageTable { top: [i16; top_size], pub readonly actions: List<Action> }
   where every high in 0..top_size {
     0 <= high + top[high] and (high + top[high] + 1) * page_size <= actions.size
   }
@@ -22,7 +22,10 @@ pub type PageTable { top: [i16; top_size], actions: List<Action> }
     every j in 0..i { @actions.chunk(i, page_size) != @actions.chunk(j, page_size) }
   }
 
-fn PageTable.page_count(self) -> Int { @actions.size / page_size }
+pub fn PageTable.page_count(self) -> Int { @actions.size / page_size }
+
+// Which of the stored pages a top entry points to.
+pub fn PageTable.position(self, high: PageNumber) -> Int { high + @top[high] }
 
 // Returns the action for a value, or none if the value doesn't fit in 20 bits.
 pub fn PageTable.lookup(self, value: Int) -> Action? {
