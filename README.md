@@ -24,7 +24,11 @@ Build it with `stet build -o tmp/labeltable`.
     12345 drop
     1048576 rejected: not a 20-bit label
 
-`size MAP` prints just the first five lines of `bench`. The exit code is 1 if `lookup` rejected a value, and 2 if the arguments or the map can't be used. If output was lost it's 101 instead, as on a full disk, or 141 for a pipe that was closed.
+`size MAP` prints just the first five lines of `bench`.
+
+`compile MAP TABLE` writes the table to a file. It prints those five lines, and then the file's size and checksum. TABLE is replaced all at once, even if the program is killed, and only if it's an ordinary file that's empty or begins with `LBLTABLE`. After a refusal it's as it was.
+
+The exit code is 1 if `lookup` rejected a value, and 2 if the arguments or a file can't be used. It's 3 if TABLE was replaced and the disk then kept failing, so that a power cut may undo it. If output was lost it's 101 instead, as on a full disk, or 141 for a pipe that was closed.
 
 ## The map file
 Each line has a label, or a range that includes both its ends, and then an action. Lines may come in any order, and `#` begins a comment. They end with LF or CR LF, and a CR in the middle of one makes it a bad line.

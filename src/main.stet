@@ -1,5 +1,5 @@
-// The command line. It exits with 1 if a value was rejected, with 2 if the arguments or the map
-// can't be used, and with 101 if output was lost.
+// The command line. It exits with 1 if a value was rejected, with 2 if the arguments or a file
+// can't be used, with 3 if a new table file couldn't be synced, and with 101 if output was lost.
 import cli
 import io
 import system
@@ -12,12 +12,15 @@ import ./map_loader
 import ./page_table
 import ./report
 import ./sorted_map { Rule, action_in }
+import ./table_file
+import ./table_store { InTheWay }
 
 // Compiles a map of 20-bit labels into a two-level lookup table.
 type Command =
   | bench(map: cli.File, Bench)  // report the table's size, and time it against binary search
   | size(map: cli.File)  // report the table's size and its shared pages
   | lookup(map: cli.File, labels: Values)  // print the table's action for each label
+  | compile(map: cli.File, table: cli.File)  // write the table to a file
 
 data Bench {
   seed: u64 = 1,  // chooses the streams' labels
@@ -29,13 +32,13 @@ type Values = List<Int> where it.size > 0
 Command is cli.Cli
 Bench is cli.Cli { seed as "--seed N" }
 
-type UnusableMap { message: Text }
+type UnusableFile { message: Text }
 
-fn load(file: cli.File) -> LabelMap fails UnusableMap {
+fn load(file: cli.File) -> LabelMap fails UnusableFile {
   map_loader.read(file.path()) catch e {
     match e {
-      io.Error(error) => fail UnusableMap { message: error.unquoted() }
-      BadLine(bad) => fail UnusableMap { message: "{file.text()}: {bad}" }
+      io.Error(error) => fail UnusableFile { message: error.unquoted() }
+      BadLine(bad) => fail UnusableFile { message: "{file.text()}: {bad}" }
     }
   }
 }
@@ -66,6 +69,24 @@ fn bench(map: LabelMap, seed: u64) -> u8 {
 
 fn print_size(map: LabelMap) -> u8 {
   Console.print(report.size_text(map, page_table.compile(map)))
+  0
+}
+
+fn write_table(map: LabelMap, to: cli.File) -> u8 fails UnusableFile {
+  compiled = page_table.compile(map)
+  file = table_file.encode(compiled)
+  saved = table_store.save(to.path(), file) catch e {
+    match e {
+      io.Error(error) => fail UnusableFile { message: error.unquoted() }
+      InTheWay(other) => fail UnusableFile { message: "{to.text()}: not replaced: {other.reason}" }
+    }
+  }
+
+  if saved is :unsynced {
+    return io.report(3, "labeltable: {to.text()}: replaced, but a power cut may undo that")
+  }
+
+  Console.print("{report.size_text(map, compiled)}\n{report.file_text(file)}")
   0
 }
 
@@ -101,6 +122,7 @@ fn run(command: Command) -> u8 {
     :bench(file, options) => bench(load(file), options.seed)
     :size(file) => print_size(load(file))
     :lookup(file, values) => look_up(load(file), values)
+    :compile(file, to) => write_table(load(file), to)
   }
 }
 

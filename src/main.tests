@@ -1,6 +1,16 @@
 // These tests run the real main on a simulated machine.
 import sim
-import server/scenarios { CommandResult, run_command, wait, write_file }
+import server/scenarios { CommandResult, read_file, read_file_bytes, run_command, wait, write_file }
+
+const old_map = """
+  0 pop
+  16001 swap 17001
+  16002 swap 17002
+  65536-66559 forward 1
+  66560-66815 forward 2
+  600000-600255 drop
+  1048575 forward 1073741823
+  """
 
 fn with_tool(scene: fn()) {
   scenarios.run(
@@ -11,6 +21,7 @@ fn with_tool(scene: fn()) {
       ("twice.map", "1-9 pop\n5 drop\n"),
       ("empty.map", ""),
       ("cr.map", "# Tunnels\r16 pop\r17 swap 18\r"),
+      ("old.map", old_map),
     ],
     scene,
   )
@@ -112,5 +123,115 @@ test "a bad command line exits with 2" with scenarios {
   with_tool(() => {
     outcome = run_command(each("", "lookup edge.map", "lookup edge.map x", "find edge.map"))
     expect outcome.exit_code == 2 and outcome.stdout == ""
+  })
+}
+
+fn refusal(message: Str) -> CommandResult {
+  CommandResult { exit_code: 2, stderr: "labeltable: {message}\n" }
+}
+
+fn compile_to(map: Str, path: Str) -> List<u8> {
+  expect run_command("compile {map} {path}").exit_code == 0
+  read_file_bytes(path) else panic("compile wrote it")
+}
+
+test "compile writes the table, and reports its size and its checksum" with scenarios {
+  report = """
+    map           7 rules for 1,540 labels
+    top array     4,096 entries, 8,192 bytes
+    stored pages  6, of 256 actions each, 6,144 bytes
+    shared pages  2, used by 4,092 top entries
+    table size    14,336 bytes, 0.3% of a flat table
+    table file    14,356 bytes, checksum a28a9bc9
+    """
+  with_tool(() => {
+    expect run_command("compile old.map r.table") == CommandResult { stdout: "{report}\n" }
+    expect read_file_bytes("r.table")
+      == table_file.encode(page_table.compile(map_file.parse(old_map)))
+  })
+}
+
+test "compile replaces a file that's empty or begins as a table does" with scenarios {
+  report = """
+    map           0 rules for 0 labels
+    top array     4,096 entries, 8,192 bytes
+    stored pages  1, of 256 actions each, 1,024 bytes
+    shared pages  1, used by 4,096 top entries
+    table size    9,216 bytes, 0.2% of a flat table
+    table file    9,236 bytes, checksum 0209c27f
+    """
+  with_tool(() => {
+    write_file("r.table", each("", "LBLTABLE", "LBLTABLE{"x".repeat(20_000)}"))
+    expect run_command("compile empty.map r.table") == CommandResult { stdout: "{report}\n" }
+    expect read_file_bytes("r.table") == compile_to("empty.map", "fresh.table")
+  })
+}
+
+test "compile replaces no other file" with scenarios {
+  with_tool(() => {
+    contents = each("5 pop\n", "\n", "LBLTABL", "lbltable", "# LBLTABLE")
+    write_file("new.map", contents)
+    expect run_command("compile old.map new.map")
+      == refusal("new.map: not replaced: it isn't a table file")
+    expect read_file("new.map") == contents
+    expect run_command("compile old.map old.map").exit_code == 2
+    expect read_file("old.map") == old_map
+  })
+}
+
+test "a map that's refused leaves the table as it was, or absent" with scenarios {
+  with_tool(() => {
+    write_file("bad.map", "5 pop\n4-6 forward 1\n")
+    refused = refusal("bad.map: line 2: label 5 is already mapped on line 1")
+    expect run_command("compile bad.map r.table") == refused
+    expect read_file_bytes("r.table") is none
+
+    before = compile_to("old.map", "r.table")
+    expect run_command("compile bad.map r.table") == refused
+    expect read_file_bytes("r.table") == before
+  })
+}
+
+test "compile's exit code says which table is there, whichever write fails" with scenarios {
+  with_tool(() => {
+    wanted = compile_to("edge.map", "wanted.table")
+    if each(false, true) { _ = compile_to("old.map", "r.table") }
+    before = read_file_bytes("r.table")
+    passing = each(0..=12)
+    scenarios.main_host().edit_disk(disk => { disk.failing_changes = [passing] })
+
+    outcome = run_command("compile edge.map r.table")
+    if passing == 0 { expect outcome.exit_code == 2 }
+    if passing == 12 { expect outcome.exit_code == 0 }
+    if outcome.exit_code == 0 {
+      expect read_file_bytes("r.table") == wanted and outcome.stderr == ""
+    } else {
+      expect outcome.exit_code == 2 and outcome.stdout == "" and outcome.stderr.contains("r.table")
+      expect read_file_bytes("r.table") == before
+    }
+  })
+}
+
+test "compile exits with 3 if the new table is in place, and can't be synced" with scenarios {
+  with_tool(() => {
+    wanted = compile_to("edge.map", "wanted.table")
+    scenarios.main_host().edit_disk(disk => { disk.syncs_before_failure = 1 })
+    outcome = run_command("compile edge.map r.table")
+    expect outcome.exit_code == 3 and outcome.stdout == "" and read_file_bytes("r.table") == wanted
+    expect outcome.stderr == "labeltable: r.table: replaced, but a power cut may undo that\n"
+  })
+}
+
+test "a kill or a power cut leaves the whole old table or the whole new one" with scenarios {
+  with_tool(() => {
+    if each(false, true) { _ = compile_to("old.map", "r.table") }
+    scenarios.check_all_or_nothing("compile edge.map r.table")
+  })
+}
+
+test "two compiles at once leave the whole table of one of them" with scenarios {
+  with_tool(() => {
+    if each(false, true) { _ = compile_to("empty.map", "r.table") }
+    scenarios.check_concurrent("compile edge.map r.table", "compile old.map r.table")
   })
 }

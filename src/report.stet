@@ -4,6 +4,7 @@ import ./actions { label_count, page_size, top_size }
 import ./benchmark { Measurement, stream_size }
 import ./label_map { LabelMap }
 import ./page_table { PageTable, page_bytes, top_bytes }
+import ./table_file
 
 // What a table would take if it had an action for each label, and shared nothing.
 const flat_bytes = label_count / page_size * page_bytes
@@ -25,6 +26,10 @@ pub fn size_text(map: LabelMap, compiled: PageTable) -> Text {
     shared pages  {shared}, used by {sharing.entries_that_share.with_commas()} top entries
     table size    {total_bytes.with_commas()} bytes, {of_flat} of a flat table
     """
+}
+
+pub fn file_text(file: [u8]) -> Text {
+  "table file    {file.size.with_commas()} bytes, checksum {table_file.checksum(file).hex(8)}"
 }
 
 pub fn speed_text(measurements: [Measurement]) -> Text {

@@ -1,0 +1,41 @@
+// Table files on the disk.
+import io
+import ./table_file { magic }
+
+// Something is at the path that mustn't be replaced.
+pub table InTheWay | reason: Str {
+  not_a_file       | "it isn't an ordinary file"
+  not_a_table      | "it isn't a table file"
+}
+
+// `unsynced` means that readers get the new file, but a power cut may bring back the old one.
+pub type Saved = synced | unsynced
+
+// Replaces the file all at once. If this fails, the file is as it was.
+pub fn save(path: Path, file: [u8]) -> Saved fails io.Error | InTheWay {
+  is_taken = io.stat_no_follow(path) is not none  // Even by a link that leads nowhere.
+  before = io.stat(path)
+  if is_taken or before is not none {
+    if before?.kind != :file { fail InTheWay.not_a_file }
+    if not is_empty_or_table(path) { fail InTheWay.not_a_table }
+  }
+
+  replace_whole(path, file) catch e {
+    // The last step is to sync the folder. If that's what failed, readers have the new file
+    // already, so it's too late to refuse.
+    is_in_place = (io.stat(path) != before and io.read(path, file.size) == file) catch _ { false }
+    if not is_in_place { fail e }
+    replace_whole(path, file) catch _ { return :unsynced }
+  }
+
+  :synced
+}
+
+// Unlike this, io.save would overwrite a path such as /dev/fd/3 in place.
+fn replace_whole(path: Path, file: [u8]) { io.save_with(path, add => add(file)) }
+
+fn is_empty_or_table(path: Path) -> Bool {
+  var start = [u8(0); 8]
+  size = io.open(path).read_at(0, edit start)
+  size == 0 or start[..size] == magic.bytes
+}
