@@ -46,6 +46,17 @@ pub fn Action.new(operation: Operation) -> Action {
   }
 }
 
+// Returns none unless the bits are some operation's packed form.
+pub fn Action.from_bits(bits: u32) -> Action? {
+  is_possible = match bits & kind_mask {
+    0 | 1 => bits >> kind_bits == 0
+    2 => bits >> kind_bits < label_count
+    else => true
+  }
+
+  if is_possible { Action { bits } } else { none }
+}
+
 pub fn Action.operation(self) -> Operation {
   claim never panics
 

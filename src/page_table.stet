@@ -93,6 +93,39 @@ pub fn compile(map: LabelMap) -> PageTable {
   PageTable { top, actions }
 }
 
+// Why pages and top entries aren't those that `compile` would make.
+pub type BadPages =
+  | no_page(entry: Int, page: Int)
+  | out_of_order(entry: Int, page: Int)
+  | unused(page: Int)
+  | repeated(page: Int, earlier: Int)
+
+// Puts a table together again, from each top entry's position and the pages end to end.
+pub fn from_pages(positions: [u16], pages: [Action]) -> PageTable fails BadPages {
+  require positions.size == top_size, pages.size % page_size == 0
+
+  page_count = pages.size / page_size
+  var top = [i16(0); top_size], used = 0
+  for high, position in positions {
+    if position >= page_count { fail BadPages.no_page(high, position) }
+    if position > used { fail BadPages.out_of_order(high, position) }
+    if position == used { used += 1 }
+    top[high] = i16(Int(position) - high)
+  }
+
+  if used < page_count { fail BadPages.unused(used) }
+
+  var actions = List<Action>(), digests = List<u32>(), page = [drop; page_size]
+  actions.reserve_exact(pages.size)
+  for number in 0..page_count {
+    page.copy_from(pages.chunk(number, page_size))
+    position = store(page, edit actions, edit digests)
+    if position != number { fail BadPages.repeated(number, position) }
+  }
+
+  PageTable { top, actions }
+}
+
 // The table agrees with the reference on every value.
 pub proof fn agrees_with_search(map: LabelMap, value: Int) {
   claim compile(map).lookup(value) == map.sorted().lookup(value)

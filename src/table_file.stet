@@ -1,22 +1,25 @@
 // A table as the bytes of a file, in the layout that README.md gives.
 import crc
-import ./actions { top_size }
-import ./page_table { PageTable, page_bytes, top_bytes }
+import ./actions { Action, page_size, top_size }
+import ./page_table { BadPages, PageTable, page_bytes, top_bytes }
 
 pub const magic = "LBLTABLE"
 const version: u32 = 1
 
+const version_at = 8
+const page_count_at = 12
 const top_at = 16
 const pages_at = top_at + top_bytes
 const checksum_bytes = 4
 
-fn size_for(page_count: Int) -> Int { pages_at + page_count * page_bytes + checksum_bytes }
+fn size_for(page_count: u32) -> Int { pages_at + Int(page_count) * page_bytes + checksum_bytes }
 
 pub fn encode(compiled: PageTable) -> List<u8> {
+  page_count = u32(compiled.page_count())
   var file = copy magic.bytes
-  file.reserve(size_for(compiled.page_count()))
+  file.reserve(size_for(page_count))
   file.put_le32(version)
-  file.put_le32(u32(compiled.page_count()))
+  file.put_le32(page_count)
   for high in 0..top_size { file.put_le16(u16(compiled.position(high))) }
   for action in compiled.actions { file.put_le32(action.bits) }
   file.put_le32(crc.crc32(0, file))
@@ -28,4 +31,65 @@ pub fn checksum(file: [u8]) -> u32 {
   require file.size >= checksum_bytes
 
   file.load_le32(file.size - checksum_bytes)
+}
+
+pub type BadTable =
+  | not_a_table
+  | cut_header
+  | wrong_version(u32)
+  | wrong_page_count(u32)
+  | wrong_size(size: Int, page_count: u32)
+  | wrong_checksum
+  | bad_action(page: Int, low: Int)
+  | bad_pages(BadPages)
+
+pub BadTable is Shown {
+  fn text(self) -> Text {
+    match self {
+      :not_a_table => "it isn't a table file, since it doesn't begin with {magic}"
+      :cut_header => "its length is wrong: it ends inside its header"
+      :wrong_version(found) => "its version is {found}, and only version {version} can be read"
+      :wrong_page_count(count) => "it says it has {count} pages, and a table has 1 to {top_size}"
+      :wrong_size(size, count) =>
+        "its length is {size} bytes, and its page count of {count} calls for {size_for(count)}"
+      :wrong_checksum => "its checksum doesn't match its contents"
+      :bad_action(page, low) => "action {low} of page {page} is impossible"
+      :bad_pages(:no_page(entry, page)) => "top entry {entry} names page {page}, which isn't there"
+      :bad_pages(:out_of_order(entry, page)) => "top entry {entry} uses page {page} out of order"
+      :bad_pages(:unused(page)) => "page {page} is unused"
+      :bad_pages(:repeated(page, earlier)) => "page {page} repeats page {earlier}"
+    }
+  }
+}
+
+// Refuses any file that `encode` wouldn't give for some map's table.
+pub fn decode(file: [u8]) -> PageTable fails BadTable {
+  if not file.starts_with(magic) { fail BadTable.not_a_table }
+  if file.size < top_at { fail BadTable.cut_header }
+  found_version = file.load_le32(version_at)
+  if found_version != version { fail BadTable.wrong_version(found_version) }
+  page_count = file.load_le32(page_count_at)
+  if not (1 <= page_count <= top_size) { fail BadTable.wrong_page_count(page_count) }
+  if file.size != size_for(page_count) { fail BadTable.wrong_size(file.size, page_count) }
+  if checksum(file) != crc.crc32(0, file[..file.size - checksum_bytes]) {
+    fail BadTable.wrong_checksum
+  }
+
+  positions = List.filled_by(top_size, high => file.load_le16(top_at + 2 * high))
+  pages = read_actions(file, Int(page_count) * page_size)
+  page_table.from_pages(positions, pages) catch e { fail BadTable.bad_pages(e) }
+}
+
+fn read_actions(file: [u8], count: Size) -> List<Action> fails BadTable {
+  require pages_at + 4 * count <= file.size
+
+  var actions = List<Action>()
+  actions.reserve_exact(count)
+  for at in 0..count {
+    action = Action.from_bits(file.load_le32(pages_at + 4 * at))
+      else fail BadTable.bad_action(at / page_size, at % page_size)
+    actions.push(action)
+  }
+
+  actions
 }
