@@ -9,21 +9,25 @@ import ./label_map { LabelMap }
 import ./map_file { BadLine }
 import ./map_format { meaning_of }
 import ./map_loader
-import ./page_table
+import ./page_table { PageTable }
 import ./report
 import ./sorted_map { Rule, action_in }
-import ./table_file
+import ./table_file { BadTable }
 import ./table_store { InTheWay }
 
 // Compiles a map of 20-bit labels into a two-level lookup table.
 type Command =
   | bench(map: cli.File, Bench)  // report the table's size, and time it against binary search
   | size(map: cli.File)  // report the table's size and its shared pages
-  | lookup(map: cli.File, labels: Values)  // print the table's action for each label
+  | lookup(map: cli.File, labels: Values, Lookup)  // print the table's action for each label
   | compile(map: cli.File, table: cli.File)  // write the table to a file
 
 data Bench {
   seed: u64 = 1,  // chooses the streams' labels
+}
+
+data Lookup {
+  table: Bool,  // read a table file from `compile`, in place of MAP
 }
 
 // These may be out of range, since it's for the table to reject them.
@@ -31,6 +35,7 @@ type Values = List<Int> where it.size > 0
 
 Command is cli.Cli
 Bench is cli.Cli { seed as "--seed N" }
+Lookup is cli.Cli
 
 type UnusableFile { message: Text }
 
@@ -39,6 +44,15 @@ fn load(file: cli.File) -> LabelMap fails UnusableFile {
     match e {
       io.Error(error) => fail UnusableFile { message: error.unquoted() }
       BadLine(bad) => fail UnusableFile { message: "{file.text()}: {bad}" }
+    }
+  }
+}
+
+fn load_table(file: cli.File) -> PageTable fails UnusableFile {
+  table_store.read(file.path()) catch e {
+    match e {
+      io.Error(error) => fail UnusableFile { message: error.unquoted() }
+      BadTable(bad) => fail UnusableFile { message: "{file.text()}: {bad}" }
     }
   }
 }
@@ -95,10 +109,17 @@ fn look_up(map: LabelMap, values: [Int]) -> u8 {
   claim io.printed() == values.flat_map(value => expected_line(map.rules, value))
   claim result == if every value in values { 0 <= value < 1 << 20 } { 0 } else { 1 }
 
-  compiled = page_table.compile(map)
+  print_answers(page_table.compile(map), values)
+}
+
+fn print_answers(compiled: PageTable, values: [Int]) -> u8 {
+  // Each value gets the table's answer, in order, and nothing else is printed.
+  claim io.printed() == values.flat_map(value => answer_line(compiled, value))
+  claim result == if every value in values { 0 <= value < 1 << 20 } { 0 } else { 1 }
+
   var exit_code: u8 = 0
   for at, value in values {
-    invariant io.printed() == values[..at].flat_map(done => expected_line(map.rules, done))
+    invariant io.printed() == values[..at].flat_map(done => answer_line(compiled, done))
     invariant exit_code == if every done in values[..at] { 0 <= done < 1 << 20 } { 0 } else { 1 }
 
     if compiled.lookup(value) is some(action) {
@@ -117,11 +138,17 @@ spec fn expected_line(rules: [Rule], value: Int) -> [u8] {
   "{value} {action_in(rules, value)}\n".bytes
 }
 
+spec fn answer_line(compiled: PageTable, value: Int) -> [u8] {
+  action = compiled.lookup(value) else return "{value} rejected: not a 20-bit label\n".bytes
+  "{value} {action}\n".bytes
+}
+
 fn run(command: Command) -> u8 {
   match command {
     :bench(file, options) => bench(load(file), options.seed)
     :size(file) => print_size(load(file))
-    :lookup(file, values) => look_up(load(file), values)
+    :lookup(file, values, options) if options.table => print_answers(load_table(file), values)
+    :lookup(file, values, _) => look_up(load(file), values)
     :compile(file, to) => write_table(load(file), to)
   }
 }

@@ -235,3 +235,56 @@ test "two compiles at once leave the whole table of one of them" with scenarios 
     scenarios.check_concurrent("compile edge.map r.table", "compile old.map r.table")
   })
 }
+
+test "lookup --table answers from the table file alone, as lookup does" with scenarios {
+  values = "0 1 16001 65535 65536 66559 66560 600000 1048575 1048576 -1"
+  answers = """
+    0 pop
+    1 drop
+    16001 swap 17001
+    65535 drop
+    65536 forward 1
+    66559 forward 1
+    66560 forward 2
+    600000 drop
+    1048575 forward 1073741823
+    1048576 rejected: not a 20-bit label
+    -1 rejected: not a 20-bit label
+    """
+  with_tool(() => {
+    _ = compile_to("old.map", "r.table")
+    scenarios.remove_file("old.map")
+    expect run_command("lookup --table r.table {values}")
+      == CommandResult { exit_code: 1, stdout: "{answers}\n" }
+    expect run_command("lookup --table r.table 0") == CommandResult { stdout: "0 pop\n" }
+  })
+}
+
+test "a table file that can't be used gives no answers" with scenarios {
+  with_tool(() => {
+    write_file("cut.table", "LBLTABLE")
+    expect run_command("lookup --table cut.table 5")
+      == refusal("cut.table: its length is wrong: it ends inside its header")
+    expect run_command("lookup --table old.map 5")
+      == refusal("old.map: it isn't a table file, since it doesn't begin with LBLTABLE")
+    expect run_command("lookup --table no.table 5") == refusal("no.table: no such file or folder")
+
+    var damaged = compile_to("old.map", "r.table")
+    damaged[8208] = 0
+    write_file("r.table", damaged)
+    expect run_command("lookup --table r.table 5")
+      == refusal("r.table: its checksum doesn't match its contents")
+  })
+}
+
+test "a table that's replaced while it's read is the old one or the new" with scenarios {
+  with_tool(() => {
+    _ = compile_to("old.map", "r.table")
+    (writer, reader) = ("compile edge.map r.table", "lookup --table r.table 100 16001")
+    if each(false, true) {
+      scenarios.check_concurrent(writer, reader)
+    } else {
+      scenarios.check_concurrent(reader, writer)
+    }
+  })
+}

@@ -14,6 +14,8 @@ const checksum_bytes = 4
 
 fn size_for(page_count: u32) -> Int { pages_at + Int(page_count) * page_bytes + checksum_bytes }
 
+pub const max_size = size_for(u32(top_size))
+
 pub fn encode(compiled: PageTable) -> List<u8> {
   page_count = u32(compiled.page_count())
   var file = copy magic.bytes
@@ -36,6 +38,7 @@ pub fn checksum(file: [u8]) -> u32 {
 pub type BadTable =
   | not_a_table
   | cut_header
+  | too_long
   | wrong_version(u32)
   | wrong_page_count(u32)
   | wrong_size(size: Int, page_count: u32)
@@ -48,6 +51,7 @@ pub BadTable is Shown {
     match self {
       :not_a_table => "it isn't a table file, since it doesn't begin with {magic}"
       :cut_header => "its length is wrong: it ends inside its header"
+      :too_long => "its length is wrong: no table file has more than {max_size} bytes"
       :wrong_version(found) => "its version is {found}, and only version {version} can be read"
       :wrong_page_count(count) => "it says it has {count} pages, and a table has 1 to {top_size}"
       :wrong_size(size, count) =>

@@ -1,6 +1,15 @@
 // Table files on the disk.
 import io
-import ./table_file { magic }
+import ./page_table { PageTable }
+import ./table_file { BadTable, magic }
+
+pub fn read(path: Path) -> PageTable fails io.Error | BadTable {
+  file = io.read(path, table_file.max_size) catch io.Error { reason: :too_large, .. } {
+    fail BadTable.too_long
+  }
+
+  table_file.decode(file)
+}
 
 // Something is at the path that mustn't be replaced.
 pub table InTheWay | reason: Str {

@@ -30,3 +30,20 @@ code=0
 "$PROGRAM" lookup full.map $labels > out || code=$?
 [ $code = 1 ]
 echo "$labels rejected: not a 20-bit label" | diff - out
+
+# The same goes for its table file, whose checksum is the one that gzip works out.
+"$PROGRAM" compile full.map full.table > out
+[ "$(wc -c < full.table)" = 4202516 ]
+head -c -4 full.table | gzip -1 | tail -c 8 | head -c 4 > checksum
+tail -c 4 full.table | cmp checksum -
+seq 0 $((labels - 1)) | xargs -n $batch "$PROGRAM" lookup --table full.table | cmp answers -
+
+# A file that's any longer is refused, without being read to its end.
+echo >> full.table
+for table in full.table /dev/zero; do
+  code=0
+  "$PROGRAM" lookup --table $table 0 > out 2> errors || code=$?
+  [ $code = 2 ]
+  [ ! -s out ]
+  grep -q "$table: its length is wrong" errors
+done
