@@ -28,9 +28,16 @@ Build it with `stet build -o tmp/labeltable`.
 
 `compile MAP TABLE` writes the table to a file. It prints those five lines, and then the file's size and checksum. TABLE is replaced all at once, even if the program is killed, and only if it's an ordinary file that's empty or begins with `LBLTABLE`. After a refusal it's as it was.
 
-`lookup --table TABLE LABEL...` answers from that file alone. It refuses a file unless it's exactly what `compile` would write for some map, and says what's wrong.
+`lookup --table TABLE LABEL...` answers from that file alone.
 
-The exit code is 1 if `lookup` rejected a value, and 2 if the arguments or a file can't be used. It's 3 if TABLE was replaced and the disk then kept failing, so that a power cut may undo it. If output was lost it's 101 instead, as on a full disk, or 141 for a pipe that was closed.
+`diff TABLE MAP` lists the labels whose action the map would change, in ascending order. Each line is a longest run of labels with the same old action and the same new one.
+
+    16001 swap 17001 -> pop
+    65536-65791 forward 1 -> drop
+
+Both refuse a table file unless it's exactly what `compile` would write for some map, and say what's wrong.
+
+The exit code is 1 if `lookup` rejected a value or `diff` listed a label, and 2 if the arguments or a file can't be used. It's 3 if TABLE was replaced and the disk then kept failing, so that a power cut may undo it. If output was lost it's 101 instead, as on a full disk, or 141 for a pipe that was closed.
 
 ## The map file
 Each line has a label, or a range that includes both its ends, and then an action. Lines may come in any order, and `#` begins a comment. They end with LF or CR LF, and a CR in the middle of one makes it a bad line.

@@ -1,10 +1,12 @@
-// The command line. It exits with 1 if a value was rejected, with 2 if the arguments or a file
-// can't be used, with 3 if a new table file couldn't be synced, and with 101 if output was lost.
+// The command line. It exits with 1 if a value was rejected or `diff` found a change, with 2 if the
+// arguments or a file can't be used, with 3 if a new table file couldn't be synced, and with 101 if
+// output was lost.
 import cli
 import io
 import system
 import ./actions { Label, drop }
 import ./benchmark
+import ./changes
 import ./label_map { LabelMap }
 import ./map_file { BadLine }
 import ./map_format { meaning_of }
@@ -21,6 +23,7 @@ type Command =
   | size(map: cli.File)  // report the table's size and its shared pages
   | lookup(map: cli.File, labels: Values, Lookup)  // print the table's action for each label
   | compile(map: cli.File, table: cli.File)  // write the table to a file
+  | diff(table: cli.File, map: cli.File)  // list the labels whose action the map would change
 
 data Bench {
   seed: u64 = 1,  // chooses the streams' labels
@@ -143,6 +146,12 @@ spec fn answer_line(compiled: PageTable, value: Int) -> [u8] {
   "{value} {action}\n".bytes
 }
 
+fn print_changes(saved: PageTable, map: LabelMap) -> u8 {
+  runs = changes.between(saved, page_table.compile(map))
+  for run in runs { Console.print("{run}") }
+  if runs.is_empty() { 0 } else { 1 }
+}
+
 fn run(command: Command) -> u8 {
   match command {
     :bench(file, options) => bench(load(file), options.seed)
@@ -150,6 +159,7 @@ fn run(command: Command) -> u8 {
     :lookup(file, values, options) if options.table => print_answers(load_table(file), values)
     :lookup(file, values, _) => look_up(load(file), values)
     :compile(file, to) => write_table(load(file), to)
+    :diff(saved, file) => print_changes(load_table(saved), load(file))
   }
 }
 

@@ -288,3 +288,59 @@ test "a table that's replaced while it's read is the old one or the new" with sc
     }
   })
 }
+
+test "diff lists each run of labels that the map would change" with scenarios {
+  new_map = """
+    0 pop
+    16001 pop
+    16002 pop
+    65700-66000 forward 3
+    66001-66100 forward 3
+    66101-66815 forward 1
+    700000 drop
+    1048574-1048575 swap 1048575
+    """
+  runs = """
+    16001 swap 17001 -> pop
+    16002 swap 17002 -> pop
+    65536-65699 forward 1 -> drop
+    65700-66100 forward 1 -> forward 3
+    66560-66815 forward 2 -> forward 1
+    1048574 drop -> swap 1048575
+    1048575 forward 1073741823 -> swap 1048575
+    """
+  with_tool(() => {
+    _ = compile_to("old.map", "r.table")
+    write_file("new.map", new_map)
+    expect run_command("diff r.table new.map") == CommandResult { exit_code: 1, stdout: "{runs}\n" }
+  })
+}
+
+test "diff prints nothing for another map with the same answers" with scenarios {
+  same_map = """
+    # The same answers
+    1048575 forward 1073741823
+    66000-66559 forward 1
+    65536-65999 forward 1
+    66560-66815 forward 2
+    16002 swap 17002
+    16001 swap 17001
+    1-15 drop
+    0 pop
+    """
+  with_tool(() => {
+    write_file("same.map", same_map)
+    expect compile_to("old.map", "r.table") == compile_to("same.map", "same.table")
+    expect run_command("diff r.table same.map") == CommandResult {}
+  })
+}
+
+test "diff refuses a bad table or a bad map, and names the table if both are" with scenarios {
+  with_tool(() => {
+    _ = compile_to("old.map", "r.table")
+    expect run_command("diff r.table twice.map")
+      == refusal("twice.map: line 2: label 5 is already mapped on line 1")
+    expect run_command("diff old.map {each("edge.map", "r.table")}")
+      == refusal("old.map: it isn't a table file, since it doesn't begin with LBLTABLE")
+  })
+}

@@ -34,7 +34,10 @@ pub fn PageTable.lookup(self, value: Int) -> Action? {
   claim never frees
   claim never panics
 
-  label = try Label.of(value)
+  @action(try Label.of(value))
+}
+
+pub inline fn PageTable.action(self, label: Label) -> Action {
   @actions[Int(@top[label / page_size]) * page_size + Int(label)]
 }
 

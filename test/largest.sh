@@ -38,6 +38,15 @@ head -c -4 full.table | gzip -1 | tail -c 8 | head -c 4 > checksum
 tail -c 4 full.table | cmp checksum -
 seq 0 $((labels - 1)) | xargs -n $batch "$PROGRAM" lookup --table full.table | cmp answers -
 
+# Its map changes nothing, and an empty map changes each label in a way of its own.
+"$PROGRAM" diff full.table full.map > out
+[ ! -s out ]
+: > empty.map
+code=0
+"$PROGRAM" diff full.table empty.map > out || code=$?
+[ $code = 1 ]
+sed 's/$/ -> drop/' answers | cmp out -
+
 # A file that's any longer is refused, without being read to its end.
 echo >> full.table
 for table in full.table /dev/zero; do

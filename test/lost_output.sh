@@ -14,6 +14,7 @@ expect_lost() {
 expect_lost size one.map
 expect_lost compile one.map one.table
 expect_lost lookup --table one.table 16 1048576
+expect_lost diff one.table /dev/null
 expect_lost lookup one.map 16
 expect_lost lookup one.map 16 1048576
 expect_lost lookup one.map 1048576 $(seq 30000)
