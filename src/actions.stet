@@ -48,6 +48,11 @@ pub fn Action.new(operation: Operation) -> Action {
 
 // Returns none unless the bits are some operation's packed form.
 pub fn Action.from_bits(bits: u32) -> Action? {
+  claim if result is some(action) { action.bits == bits }
+  claim every action: Action {
+    if action.bits == bits { result == action }
+  }
+
   is_possible = match bits & kind_mask {
     0 | 1 => bits >> kind_bits == 0
     2 => bits >> kind_bits < label_count

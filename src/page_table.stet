@@ -21,6 +21,23 @@ pub type PageTable { top: [i16; top_size], pub readonly actions: List<Action> }
   claim every i in 0..@page_count() {
     every j in 0..i { @actions.chunk(i, page_size) != @actions.chunk(j, page_size) }
   }
+  // The pages are whole, each is used, and they're in the order that the top entries first use
+  // them.
+  claim @actions.size % page_size == 0 and 1 <= @page_count() <= top_size
+  claim every page in 0..@page_count() { is_used(@top, top_size, page) }
+  claim is_in_order(@top, top_size)
+
+// One of the first `count` top entries points to the page.
+spec fn is_used(top: [i16; top_size], count: Int, page: Int) -> Bool {
+  any high in 0..top_size { high < count and high + top[high] == page }
+}
+
+// None of the first `count` top entries points to a page before all the lower pages have been used.
+spec fn is_in_order(top: [i16; top_size], count: Int) -> Bool {
+  every high in 0..min(count, top_size) {
+    every page in 0..high + top[high] { is_used(top, high, page) }
+  }
+}
 
 pub fn PageTable.page_count(self) -> Int { @actions.size / page_size }
 
@@ -80,6 +97,8 @@ pub fn compile(map: LabelMap) -> PageTable {
     invariant is_store(actions, digests) and digests.size <= high
     invariant high == 0 or position == high - 1 + top[high - 1]
     invariant every done in 0..high { 0 <= done + top[done] < digests.size }
+    invariant every used in 0..digests.size { is_used(top, high, used) }
+    invariant is_in_order(top, high)
     invariant every label in 0..high * page_size {
       actions[Int(top[label / page_size]) * page_size + label] == map.action(u32(label))
     }
@@ -106,10 +125,25 @@ pub type BadPages =
 // Puts a table together again, from each top entry's position and the pages end to end.
 pub fn from_pages(positions: [u16], pages: [Action]) -> PageTable fails BadPages {
   require positions.size == top_size, pages.size % page_size == 0
+  claim if succeeds { result.has_parts(positions, pages) }
+  claim every other: PageTable {
+    if other.has_parts(positions, pages) { succeeds }
+  }
+
+  claim never panics
+  claim terminates
 
   page_count = pages.size / page_size
   var top = [i16(0); top_size], used = 0
   for high, position in positions {
+    invariant 0 <= used <= min(high, page_count)
+    invariant every done in 0..high {
+      done + top[done] == positions[done] and positions[done] < used
+    }
+
+    invariant every lower in 0..used { is_used(top, high, lower) }
+    invariant is_in_order(top, high)
+
     if position >= page_count { fail BadPages.no_page(high, position) }
     if position > used { fail BadPages.out_of_order(high, position) }
     if position == used { used += 1 }
@@ -121,12 +155,20 @@ pub fn from_pages(positions: [u16], pages: [Action]) -> PageTable fails BadPages
   var actions = List<Action>(), digests = List<u32>(), page = [drop; page_size]
   actions.reserve_exact(pages.size)
   for number in 0..page_count {
+    invariant is_store(actions, digests) and actions == pages[..number * page_size]
+
     page.copy_from(pages.chunk(number, page_size))
     position = store(page, edit actions, edit digests)
     if position != number { fail BadPages.repeated(number, position) }
   }
 
   PageTable { top, actions }
+}
+
+pub spec fn PageTable.has_parts(self, positions: [u16], pages: [Action]) -> Bool {
+  @actions == pages
+    and positions.size == top_size
+    and every high in 0..top_size { @position(high) == positions[high] }
 }
 
 // The table agrees with the reference on every value.
@@ -148,7 +190,7 @@ spec fn is_store(actions: [Action], digests: [u32]) -> Bool {
 fn store(page: Page, edit actions: List<Action>, edit digests: List<u32>) -> Int {
   require actions.size == digests.size * page_size
   claim if is_store(old actions, old digests) { is_store(actions, digests) }
-  claim actions == old actions or actions == old actions + page[..]
+  claim actions == old actions or (actions == old actions + page[..] and result == old digests.size)
   claim actions.size == digests.size * page_size
   claim 0 <= result < digests.size and actions.chunk(result, page_size) == page
 
