@@ -2,6 +2,7 @@
 import crc
 import ./actions { Action, page_size, top_size }
 import ./page_table { BadPages, PageTable, page_bytes, top_bytes }
+import ./table_format { has_actions, has_header, has_top, is_file_of }
 
 pub const magic = "LBLTABLE"
 const version: u32 = 1
@@ -17,13 +18,28 @@ fn size_for(page_count: u32) -> Int { pages_at + Int(page_count) * page_bytes + 
 pub const max_size = size_for(u32(top_size))
 
 pub fn encode(compiled: PageTable) -> List<u8> {
+  claim is_file_of(result, compiled)
+  claim never panics
+
   page_count = u32(compiled.page_count())
   var file = copy magic.bytes
   file.reserve(size_for(page_count))
   file.put_le32(version)
   file.put_le32(page_count)
-  for high in 0..top_size { file.put_le16(u16(compiled.position(high))) }
-  for action in compiled.actions { file.put_le32(action.bits) }
+  for high in 0..top_size {
+    invariant file.size == top_at + 2 * high and has_header(file, compiled)
+    invariant has_top(file, compiled, high)
+
+    file.put_le16(u16(compiled.position(high)))
+  }
+
+  for at, action in compiled.actions {
+    invariant file.size == pages_at + 4 * at and has_header(file, compiled)
+    invariant has_top(file, compiled, top_size) and has_actions(file, compiled.actions[..at])
+
+    file.put_le32(action.bits)
+  }
+
   file.put_le32(crc.crc32(0, file))
   file
 }
@@ -68,6 +84,15 @@ pub BadTable is Shown {
 
 // Refuses any file that `encode` wouldn't give for some map's table.
 pub fn decode(file: [u8]) -> PageTable fails BadTable {
+  // A file is used exactly as it was written, or refused.
+  claim if succeeds { is_file_of(file, result) }
+  claim every compiled: PageTable {
+    if is_file_of(file, compiled) { succeeds }
+  }
+
+  claim never panics
+  claim terminates
+
   if not file.starts_with(magic) { fail BadTable.not_a_table }
   if file.size < top_at { fail BadTable.cut_header }
   found_version = file.load_le32(version_at)
@@ -86,10 +111,16 @@ pub fn decode(file: [u8]) -> PageTable fails BadTable {
 
 fn read_actions(file: [u8], count: Size) -> List<Action> fails BadTable {
   require pages_at + 4 * count <= file.size
+  claim if succeeds { result.size == count and has_actions(file, result) }
+  claim every written: List<Action> {
+    if written.size == count and has_actions(file, written) { succeeds and result == written }
+  }
 
   var actions = List<Action>()
   actions.reserve_exact(count)
   for at in 0..count {
+    invariant actions.size == at and has_actions(file, actions)
+
     action = Action.from_bits(file.load_le32(pages_at + 4 * at))
       else fail BadTable.bad_action(at / page_size, at % page_size)
     actions.push(action)
