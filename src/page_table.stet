@@ -1,5 +1,7 @@
 // The two-level table. A label's high bits choose an entry of the top array, which names a page,
 // and its low bits choose an action in that page.
+part proofs/one_table
+
 import ./actions { Action, Label, Page, PageNumber, drop, page_size, top_size }
 import ./label_map { LabelMap }
 import ./sorted_map { action_in }

@@ -1,7 +1,9 @@
 // A table as the bytes of a file, in the layout that README.md gives.
 import crc
 import ./actions { Action, page_size, top_size }
-import ./page_table { BadPages, PageTable, page_bytes, top_bytes }
+import ./label_map { LabelMap }
+import ./page_table { BadPages, PageTable, have_same_answers, page_bytes, top_bytes }
+import ./sorted_map { action_in }
 import ./table_format { has_actions, has_header, has_top, is_file_of }
 
 pub const magic = "LBLTABLE"
@@ -127,4 +129,28 @@ fn read_actions(file: [u8], count: Size) -> List<Action> fails BadTable {
   }
 
   actions
+}
+
+pub proof fn reads_back(compiled: PageTable) {
+  claim decode(encode(compiled)) succeeds
+  claim decode(encode(compiled)) == compiled
+
+  table_format.file_fixes_table(encode(compiled), compiled, decode(encode(compiled)))
+}
+
+// A file that's accepted is just what `compile` writes for any map that has its answers.
+pub proof fn is_as_compiled(file: [u8], map: LabelMap) {
+  require decode(file) succeeds, have_same_answers(decode(file), page_table.compile(map))
+  claim encode(page_table.compile(map)) == file
+
+  page_table.answers_fix_table(decode(file), page_table.compile(map))
+  table_format.table_fixes_file(decode(file), file, encode(page_table.compile(map)))
+}
+
+// Maps that give every label the same action give the same bytes.
+pub proof fn answers_fix_bytes(a: LabelMap, b: LabelMap) {
+  require every label in 0..1 << 20 { action_in(a.rules, label) == action_in(b.rules, label) }
+  claim encode(page_table.compile(a)) == encode(page_table.compile(b))
+
+  page_table.answers_fix_table(page_table.compile(a), page_table.compile(b))
 }
