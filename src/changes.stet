@@ -16,8 +16,13 @@ pub Run is Shown {
 
 // Returns the longest runs, in ascending order.
 pub fn between(from: PageTable, to: PageTable) -> List<Run> {
+  claim are_changes(result, from, to, 1 << 20)
+  claim never panics
+
   var runs = List<Run>()
   for label in 0..label_count {
+    invariant are_changes(runs, from, to, label)
+
     change = Change { from: from.action(u32(label)), to: to.action(u32(label)) }
     if change.from == change.to { continue }
     if runs.last() is some(run) and run.last + 1 == label and run.change == change {
@@ -28,4 +33,23 @@ pub fn between(from: PageTable, to: PageTable) -> List<Run> {
   }
 
   runs
+}
+
+// The runs have just the labels below `end` whose actions differ, in order, and no two could be
+// joined.
+pub spec fn are_changes(runs: [Run], from: PageTable, to: PageTable, end: Int) -> Bool {
+  (every run in runs {
+    run.first <= run.last < end
+      and run.change.from != run.change.to
+      and every label in run.first..=run.last {
+        from.lookup(label) == run.change.from and to.lookup(label) == run.change.to
+      }
+  })
+    and (every label in 0..end {
+      from.lookup(label) == to.lookup(label) or any run in runs { run.first <= label <= run.last }
+    })
+    and every at in 1..runs.size {
+      runs[at - 1].last < runs[at].first
+        and (runs[at - 1].last + 1 < runs[at].first or runs[at - 1].change != runs[at].change)
+    }
 }

@@ -147,8 +147,23 @@ spec fn answer_line(compiled: PageTable, value: Int) -> [u8] {
 }
 
 fn print_changes(saved: PageTable, map: LabelMap) -> u8 {
+  // It prints a line for each run, and nothing else. It exits with 0 only if no label would change.
+  claim io.printed()
+    == changes.between(saved, page_table.compile(map)).flat_map(run => "{run}\n".bytes)
+  claim result
+    == if every label in 0..1 << 20 { saved.lookup(label) == action_in(map.rules, label) } {
+      0
+    } else {
+      1
+    }
+
   runs = changes.between(saved, page_table.compile(map))
-  for run in runs { Console.print("{run}") }
+  for at, run in runs {
+    invariant io.printed() == runs[..at].flat_map(done => "{done}\n".bytes)
+
+    Console.print("{run}")
+  }
+
   if runs.is_empty() { 0 } else { 1 }
 }
 
