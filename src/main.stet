@@ -15,6 +15,7 @@ import ./page_table { PageTable }
 import ./report
 import ./sorted_map { Rule, action_in }
 import ./table_file { BadTable }
+import ./table_format { operation_in }
 import ./table_store { InTheWay }
 
 // Compiles a map of 20-bit labels into a two-level lookup table.
@@ -90,8 +91,26 @@ fn print_size(map: LabelMap) -> u8 {
 }
 
 fn write_table(map: LabelMap, to: cli.File) -> u8 fails UnusableFile {
+  // The file gives every label just the action that the map gives it.
+  claim before table_store.save(_, bytes) {
+    every label: Label {
+      operation_in(bytes, label) == action_in(map.rules, label).operation()
+    }
+  }
+
+  claim if succeeds and result == 0 { table_store.save returned :synced }
+
+  // A refusal prints nothing.
+  claim if fails { Console.print never called }
+
   compiled = page_table.compile(map)
   file = table_file.encode(compiled)
+  prove every label: Label {
+    operation_in(file, label) == action_in(map.rules, label).operation()
+  } by {
+    table_format.router_agrees(file, compiled, label)
+  }
+
   saved = table_store.save(to.path(), file) catch e {
     match e {
       io.Error(error) => fail UnusableFile { message: error.unquoted() }
@@ -168,6 +187,10 @@ fn print_changes(saved: PageTable, map: LabelMap) -> u8 {
 }
 
 fn run(command: Command) -> u8 {
+  // Only `compile` changes a file.
+  claim never uses files except [files.read, table_store.save]
+  claim if command is not :compile(_, _) { table_store.save never called }
+
   match command {
     :bench(file, options) => bench(load(file), options.seed)
     :size(file) => print_size(load(file))

@@ -2,8 +2,14 @@
 import io
 import ./page_table { PageTable }
 import ./table_file { BadTable, magic }
+import ./table_format { is_file_of }
 
 pub fn read(path: Path) -> PageTable fails io.Error | BadTable {
+  claim never uses files except [files.read]
+  claim if succeeds {
+    any io.read(from, _) returned file { from == path and is_file_of(file, result) }
+  }
+
   file = io.read(path, table_file.max_size) catch io.Error { reason: :too_large, .. } {
     fail BadTable.too_long
   }
@@ -22,6 +28,16 @@ pub type Saved = synced | unsynced
 
 // Replaces the file all at once. If this fails, the file is as it was.
 pub fn save(path: Path, file: [u8]) -> Saved fails io.Error | InTheWay {
+  // Nothing is written in place, or before a look at what's there.
+  claim never uses files except [files.read, replace_whole]
+  claim before replace_whole(to, bytes) {
+    to == path
+      and bytes == file
+      and (io.stat_no_follow(path) returned none or is_empty_or_table(path) returned true)
+  }
+
+  claim if succeeds and result is :synced { replace_whole returned _ }
+
   is_taken = io.stat_no_follow(path) is not none  // Even by a link that leads nowhere.
   before = io.stat(path)
   if is_taken or before is not none {
@@ -41,7 +57,11 @@ pub fn save(path: Path, file: [u8]) -> Saved fails io.Error | InTheWay {
 }
 
 // Unlike this, io.save would overwrite a path such as /dev/fd/3 in place.
-fn replace_whole(path: Path, file: [u8]) { io.save_with(path, add => add(file)) }
+fn replace_whole(path: Path, file: [u8]) {
+  claim never uses files except [io.save_with]
+
+  io.save_with(path, add => add(file))
+}
 
 fn is_empty_or_table(path: Path) -> Bool {
   var start = [u8(0); 8]
