@@ -21,6 +21,7 @@ pub fn between(from: PageTable, to: PageTable) -> List<Run> {
 
   var runs = List<Run>()
   for label in 0..label_count {
+    // The runs are right for the labels so far. Only the last can still grow.
     invariant are_changes(runs, from, to, label)
 
     change = Change { from: from.action(u32(label)), to: to.action(u32(label)) }

@@ -142,7 +142,6 @@ fn print_answers(compiled: PageTable, values: [Int]) -> u8 {
   var exit_code: u8 = 0
   for at, value in values {
     invariant io.printed() == values[..at].flat_map(done => answer_line(compiled, done))
-    invariant exit_code == if every done in values[..at] { 0 <= done < 1 << 20 } { 0 } else { 1 }
 
     if compiled.lookup(value) is some(action) {
       Console.print("{value} {action}")

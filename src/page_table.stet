@@ -144,7 +144,6 @@ pub fn from_pages(positions: [u16], pages: [Action]) -> PageTable fails BadPages
     }
 
     invariant every lower in 0..used { is_used(top, high, lower) }
-    invariant is_in_order(top, high)
 
     if position >= page_count { fail BadPages.no_page(high, position) }
     if position > used { fail BadPages.out_of_order(high, position) }

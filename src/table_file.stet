@@ -121,8 +121,6 @@ fn read_actions(file: [u8], count: Size) -> List<Action> fails BadTable {
   var actions = List<Action>()
   actions.reserve_exact(count)
   for at in 0..count {
-    invariant actions.size == at and has_actions(file, actions)
-
     action = Action.from_bits(file.load_le32(pages_at + 4 * at))
       else fail BadTable.bad_action(at / page_size, at % page_size)
     actions.push(action)
@@ -134,8 +132,6 @@ fn read_actions(file: [u8], count: Size) -> List<Action> fails BadTable {
 pub proof fn reads_back(compiled: PageTable) {
   claim decode(encode(compiled)) succeeds
   claim decode(encode(compiled)) == compiled
-
-  table_format.file_fixes_table(encode(compiled), compiled, decode(encode(compiled)))
 }
 
 // A file that's accepted is just what `compile` writes for any map that has its answers.

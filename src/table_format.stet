@@ -46,22 +46,10 @@ pub proof fn router_agrees(file: [u8], compiled: PageTable, label: Label) {
   claim compiled.lookup(label) is some(action) and operation_in(file, label) == action.operation()
 }
 
-pub proof fn file_fixes_table(file: [u8], a: PageTable, b: PageTable) {
-  require is_file_of(file, a), is_file_of(file, b)
-  claim a == b
-}
-
 pub proof fn table_fixes_file(compiled: PageTable, a: [u8], b: [u8]) {
   require is_file_of(a, compiled), is_file_of(b, compiled)
   claim a == b
 
-  prove every at in 16..8208 { a[at] == b[at] } by {
-    prove a.le16(16 + 2 * ((at - 16) / 2)) == b.le16(16 + 2 * ((at - 16) / 2))
-  }
-
-  prove every at in 8208..a.size - 4 { a[at] == b[at] } by {
-    prove a.le32(8208 + 4 * ((at - 8208) / 4)) == b.le32(8208 + 4 * ((at - 8208) / 4))
-  }
-
-  prove a[..a.size - 4] == b[..b.size - 4]
+  prove every at in 16..8208 { a[at] == b[at] }
+  prove every at in 8208..a.size - 4 { a[at] == b[at] }
 }

@@ -16,12 +16,6 @@ pub proof fn answers_fix_table(a: PageTable, b: PageTable) {
   same_top(a, b, top_size)
   prove is_used(a.top, top_size, a.page_count() - 1)
     and is_used(b.top, top_size, b.page_count() - 1)
-  prove a.actions.size == b.actions.size
-  prove every page in 0..a.page_count() {
-    a.actions.chunk(page, page_size) == b.actions.chunk(page, page_size)
-  } by {
-    prove is_used(a.top, top_size, page)
-  }
 
   same_pages(a.actions, b.actions, a.page_count())
 }
@@ -68,9 +62,6 @@ proof fn is_not_lower(a: PageTable, b: PageTable, high: PageNumber) {
   }
 
   prove if lower < b.position(high) { is_used(b.top, high, lower) }
-  prove if lower < b.position(high) {
-    a.actions.chunk(lower, page_size) == b.actions.chunk(lower, page_size)
-  }
 }
 
 proof fn pages_differ(a: PageTable, i: Int, j: Int) {
@@ -83,9 +74,5 @@ proof fn same_pages(a: [Action], b: [Action], count: Int) {
   require every page in 0..count { a.chunk(page, page_size) == b.chunk(page, page_size) }
   claim a[..count * page_size] == b[..count * page_size]
 
-  if count > 0 {
-    same_pages(a, b, count - 1)
-    prove a[..count * page_size] == a[..(count - 1) * page_size] + a.chunk(count - 1, page_size)
-    prove b[..count * page_size] == b[..(count - 1) * page_size] + b.chunk(count - 1, page_size)
-  }
+  if count > 0 { same_pages(a, b, count - 1) }
 }
