@@ -33,4 +33,5 @@ Rules 1 to 5 also hold for a table that's read from a file.
 - An operand of `lookup` that isn't a signed 64-bit integer is a bad argument (exit code 2), and no label is answered.
 - `compile` prints after it has replaced TABLE. So if its output is lost (exit code 101 or 141), TABLE is the new one.
 - `compile` replaces a damaged table file too, so long as it begins with `LBLTABLE`. It looks just before it writes, so it misses a file that another program puts there in between.
+- A `compile` that's killed may leave a hidden, unfinished file beside TABLE. The next one removes it.
 - If both of `diff`'s files are bad, it names the table file.

@@ -1,6 +1,6 @@
 # labeltable
 
-Compiles a router's incoming-label map into a two-level table over the 20-bit label space, and times it against binary search over the sorted map. A label's high 12 bits choose an entry of the top array, which points to a page, and its low 8 bits choose the action in that page. Identical pages are stored once.
+Compiles a router's incoming-label map into a two-level table over the 20-bit label space, and times it against binary search over the sorted map. A label's high 12 bits choose an entry of the top array, which points to a page, and its low 8 bits choose the action in that page. Identical pages are stored once. The table can be saved in a file for a router to load.
 
 ## Running it
 Build it with `stet build -o tmp/labeltable`.
@@ -67,6 +67,8 @@ Every number is unsigned and little-endian.
 
 Pages are numbered from 0, in the order that the top entries first use them. Each is used, and no two are the same. An action's low two bits are 0 for drop, 1 for pop, 2 for swap and 3 for forward. The other 30 are the new label or the port, or else zero. So maps that give every label the same action give the same bytes.
 
+The largest file has 4,202,516 bytes. Compiling it took about 25 ms, loading it 15 ms, and a `diff` of all its labels 80 ms and 25 MB.
+
 ## The benchmark
 - **uniform** draws evenly from the labels in the map.
 - **clustered** comes in bursts of 256, each drawn from 32 neighboring mapped labels.
@@ -92,21 +94,34 @@ src/map_format.stet says what a map file means, and the proofs start from there.
 - Both lookups reject exactly the values outside 20 bits, and never index out of range or panic.
 - Neither lookup allocates or frees memory.
 - Parsing, building the map, compiling it and building the sorted map never panic, unless memory runs out.
-- `lookup` prints the rules' answer for each value, in order, and its result is 1 exactly if it rejected one. Making that the exit code is only tested.
+- `lookup MAP` prints the rules' answer for each value, in order, and its result is 1 exactly if it rejected one. Making that the exit code is only tested.
 - A command exits with 0 or 1 only if the lines that it printed were flushed without a failure.
 - A timed pass of either method adds up the actions that the rules give its labels.
 - The map's counts of rules and of mapped labels are right.
 
 **A file of over 128 KB** is proved to give a map of just its rules too, as long as nothing changes it while its pieces are read. That takes Stet's word that work on several cores has a plain loop's result. Cutting the file into pieces and sharing them out isn't proved never to panic.
 
+src/table_format.stet says what a table file means. For every map and every file:
+- **The bytes that `compile` saves give every label just the action that the map gives it,** to a router that goes by the layout. It exits with 0 only if the save succeeded, and prints nothing if it refuses.
+- **A table file is used exactly as it was written, or refused.** Whatever `compile` writes reads back as the same table. Bytes that are accepted are just those that `compile` writes for any map with the same answers.
+- Decoding a file always ends, and never panics, unless memory runs out.
+- A table that's read from a file has no two pages the same, and its lookup is the one above.
+- Maps that give every label the same action give the same bytes.
+- `lookup --table` prints the table's answer for each value, in order, with the same lines and result as `lookup`.
+- `diff` prints a line for each longest run of labels that change, in ascending order, and nothing else. Its result is 0 exactly if no label would change. How a line is spelled is only tested.
+- Only `compile` changes a file, and only by Stet's all-at-once save, after a look at what's there.
+
 ## What's checked as it runs
 Each pass that `bench` times has to come to the same checksum as the map's own actions for that stream, or the program panics. The checksum is a sum, so it doesn't check each answer, or the order of the labels.
 
 ## What's only tested
 - That src/map_format.stet is the format that's described above, and that an action is printed as it's written there.
+- That src/table_format.stet is the layout that's described above.
+- That TABLE is the whole old file or the whole new one after a kill, a power cut, a failed write or two compiles at once, and the old one after exit code 2.
+- Which files `compile` will replace.
 - The line and the reason that are given when a file is refused.
 - That the vectors read the common lines themselves, and that the search has one item for each rule. Only the times depend on these.
 - That a large file is read again if its size or time changes while its pieces are read.
-- The command line, opening the file, the rest of the size report, the streams, the timing, and what `size` and `bench` print.
+- The command line, opening the file, the rest of the size report, the streams, the timing, and what `size`, `bench` and `compile` print.
 
-One script looks up every label of the largest map with the built program, and another runs a map with every kind of line.
+One script looks up every label of the largest map and of its table file with the built program. Another runs a map with every kind of line, and a third compiles to links, pipes and devices.
