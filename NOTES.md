@@ -2,7 +2,7 @@
 
 ## Open questions about the spec
 - **Is a symbolic link to a table "an ordinary file"?** It's taken to be what it leads to. So `compile` replaces that table and keeps the link, and refuses a link to anything else, or to nothing.
-- **What if the disk fails just after TABLE was replaced?** A router may have read the new table by then, and exit code 2 would say that the old one is still there. So `compile` writes it once more. If that fails too, it exits with 3, a code that the ticket doesn't have: TABLE is the whole new file, but a power cut may bring back the old one.
+- **What if the disk fails just after TABLE was replaced?** A router may have read the new table by then, and exit code 2 would say that the old one is still there. So `compile` writes it once more. If that fails too, it exits with 3, a code that the ticket doesn't have: TABLE is the whole new file, but a power cut may bring back the old one. It finds out that TABLE was replaced by reading it back, so if even that fails, it exits with 2.
 
 ## Rules that must always hold
 1. For every label from 0 to 2^20 - 1, the table gives the same action as the sorted map.

@@ -117,7 +117,7 @@ Each pass that `bench` times has to come to the same checksum as the map's own a
 ## What's only tested
 - That src/map_format.stet is the format that's described above, and that an action is printed as it's written there.
 - That src/table_format.stet is the layout that's described above.
-- That TABLE is the whole old file or the whole new one after a kill, a power cut, a failed write or two compiles at once, and the old one after exit code 2.
+- That TABLE is the whole old file or the whole new one after a kill, a power cut, a failed write or two compiles at once, and the old one after exit code 2, so long as the disk can still be read.
 - Which files `compile` will replace.
 - The line and the reason that are given when a file is refused.
 - That the vectors read the common lines themselves, and that the search has one item for each rule. Only the times depend on these.
