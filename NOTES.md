@@ -1,8 +1,7 @@
 # Notes
 
 ## Open questions about the spec
-- **Is a symbolic link to a table "an ordinary file"?** It's taken to be what it leads to. So `compile` replaces that table and keeps the link, and refuses a link to anything else, or to nothing.
-- **What if the disk fails just after TABLE was replaced?** A router may have read the new table by then, and exit code 2 would say that the old one is still there. So `compile` writes it once more. If that fails too, it exits with 3, a code that the ticket doesn't have: TABLE is the whole new file, but a power cut may bring back the old one. It finds out that TABLE was replaced by reading it back, so if even that fails, it exits with 2.
+- **What if another command changes TABLE during a `reroute`?** The ticket doesn't say. Two links may fail together, so neither change is lost: `reroute` starts again from the new table, and a `compile` waits for a `reroute` that's writing. Other programs don't wait, so a file that one puts there in the instant before `reroute`'s rename is lost.
 
 ## Rules that must always hold
 1. For every label from 0 to 2^20 - 1, the table gives the same action as the sorted map.
@@ -14,8 +13,10 @@
 7. A table file that I compile gives every label just the action that my map gives it.
 8. A table file is used exactly as it was written, or refused. No file, however damaged, crashes the program.
 9. TABLE is always the whole old file or the whole new one.
+10. After a reroute, each label that forwarded to FROM forwards to TO, and every other label has the action that it had.
+11. A reroute that's refused changes nothing.
 
-Rules 1 to 5 also hold for a table that's read from a file.
+Rules 1 to 5 also hold for a table that's read from a file. So a reroute that makes two pages the same stores them once, and the file shrinks.
 
 ## Other rules
 - The uniform stream is uniform over the labels that are in the map, and not over all 2^20.
@@ -31,7 +32,10 @@ Rules 1 to 5 also hold for a table that's read from a file.
 - An empty map is valid. If a map has no mapped labels, or no unmapped ones, the streams use the kind that it has, and the `mapped` column shows that.
 - A speedup is shown as `unclear` if the gap between the two times may be noise.
 - An operand of `lookup` that isn't a signed 64-bit integer is a bad argument (exit code 2), and no label is answered.
-- `compile` prints after it has replaced TABLE. So if its output is lost (exit code 101 or 141), TABLE is the new one.
+- A symbolic link is what it leads to. So `compile` and `reroute` replace a linked table and keep the link, and refuse a link to anything else, or to nothing.
+- If the disk fails just after TABLE was replaced, `compile` or `reroute` writes it once more. If that fails too, it exits with 3: TABLE is the whole new file, but a power cut may bring back the old one. It finds out that TABLE was replaced by reading it back, so if even that fails, or another command has already replaced it again, it exits with 2.
+- `compile` and `reroute` print after they've replaced TABLE. So if the output is lost (exit code 101 or 141), TABLE is the new one.
+- A `reroute` that changes no label only reads TABLE. So it exits with 1 even if TABLE couldn't have been replaced, as with a pipe or a read-only file.
 - `compile` replaces a damaged table file too, so long as it begins with `LBLTABLE`. It looks just before it writes, so it misses a file that another program puts there in between.
-- A `compile` that's killed may leave a hidden, unfinished file beside TABLE. The next one removes it.
+- A `compile` or a `reroute` that's killed may leave a hidden, unfinished file beside TABLE. The next one removes it.
 - If both of `diff`'s files are bad, it names the table file.
