@@ -117,6 +117,24 @@ pub fn compile(map: LabelMap) -> PageTable {
   PageTable { top, actions }
 }
 
+// The table in which the labels that had one action have another. Pages may become equal, so
+// they're all stored afresh.
+pub fn PageTable.replacing(self, from: Action, to: Action) -> PageTable {
+  var top = [i16(0); top_size], actions = List<Action>(), digests = List<u32>()
+  var page = [drop; page_size]
+  actions.reserve_exact(@actions.size)
+  for high in 0..top_size {
+    for low in 0..page_size {
+      action = @action(u32(high * page_size + low))
+      page[low] = if action == from { to } else { action }
+    }
+
+    top[high] = i16(store(page, edit actions, edit digests) - high)
+  }
+
+  PageTable { top, actions }
+}
+
 // Why pages and top entries aren't those that `compile` would make.
 pub type BadPages =
   | no_page(entry: Int, page: Int)

@@ -1,6 +1,6 @@
 import ./actions { label_count }
 import ./map_file { parse, plain_parse }
-import ./sample_maps { Stretch, label_map_of, map_of }
+import ./sample_maps { Choice, Stretch, label_map_of, map_of }
 import ./sorted_map { Rule, SortedMap }
 
 fn PageTable.pages(self) -> List<List<Action>> { @actions.chunks(page_size).map(page => copy page) }
@@ -91,4 +91,29 @@ test "pages whose digests are equal are still told apart" {
   expect store(second, edit actions, edit digests) == 1
   expect store(second, edit actions, edit digests) == 1
   expect actions == first.list() + second.list()
+}
+
+test "replacing an action leaves other kinds of action with the same number alone" {
+  compiled = compile(parse("0 forward 0\n1 swap 0\n2 pop\n3 forward 1\n1048575 forward 0"))
+  expect compiled.replacing(Action(:forward(0)), Action(:forward(9)))
+    == compile(parse("0 forward 9\n1 swap 0\n2 pop\n3 forward 1\n1048575 forward 9"))
+}
+
+test "pages that become equal are stored once, and later ones move up" {
+  compiled = compile(parse("0 forward 1\n256 pop\n512 forward 2\n768 swap 3"))
+  (from, to) = each((1, 2), (2, 1))
+  replaced = compiled.replacing(Action(:forward(u32(from))), Action(:forward(u32(to))))
+  expect compiled.page_count() == 5 and replaced.page_count() == 4
+  expect replaced.positions()[..5] == [0, 1, 0, 2, 3]
+}
+
+test "replacing an action gives the table of the edited map" (
+  stretches: List<Stretch>,
+  to: Choice,
+) {
+  set_time_limit(120s)
+  (rules, from) = (map_of(stretches).rules, Choice.forward.action)
+  edited =
+    rules.map(rule => if rule.action == from { Rule { ..rule, action: to.action } } else { rule })
+  expect compile(label_map_of(rules)).replacing(from, to.action) == compile(label_map_of(edited))
 }
