@@ -14,6 +14,16 @@ pub Run is Shown {
   }
 }
 
+// How many labels have different actions.
+pub fn count(from: PageTable, to: PageTable) -> Int {
+  var changed = 0
+  for label in 0..label_count {
+    if from.action(u32(label)) != to.action(u32(label)) { changed += 1 }
+  }
+
+  changed
+}
+
 // Returns the longest runs, in ascending order.
 pub fn between(from: PageTable, to: PageTable) -> List<Run> {
   claim are_changes(result, from, to, 1 << 20)

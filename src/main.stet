@@ -1,10 +1,10 @@
-// The command line. It exits with 1 if a value was rejected or `diff` found a change, with 2 if the
-// arguments or a file can't be used, with 3 if a new table file couldn't be synced, and with 101 if
-// output was lost.
+// The command line. It exits with 1 if a value was rejected, `diff` found a change or `reroute` had
+// none to make, with 2 if the arguments or a file can't be used, with 3 if a new table file
+// couldn't be synced, and with 101 if output was lost.
 import cli
 import io
 import system
-import ./actions { Label, drop }
+import ./actions { Action, Label, Port, drop }
 import ./benchmark
 import ./changes
 import ./label_map { LabelMap }
@@ -16,7 +16,7 @@ import ./report
 import ./sorted_map { Rule, action_in }
 import ./table_file { BadTable }
 import ./table_format { operation_in }
-import ./table_store { InTheWay }
+import ./table_store { InTheWay, Saved }
 
 // Compiles a map of 20-bit labels into a two-level lookup table.
 type Command =
@@ -25,6 +25,7 @@ type Command =
   | lookup(map: cli.File, labels: Values, Lookup)  // print the table's action for each label
   | compile(map: cli.File, table: cli.File)  // write the table to a file
   | diff(table: cli.File, map: cli.File)  // list the labels whose action the map would change
+  | reroute(table: cli.File, from: Port, to: Port)  // move a port's labels to another port
 
 data Bench {
   seed: u64 = 1,  // chooses the streams' labels
@@ -59,6 +60,19 @@ fn load_table(file: cli.File) -> PageTable fails UnusableFile {
       BadTable(bad) => fail UnusableFile { message: "{file.text()}: {bad}" }
     }
   }
+}
+
+fn save_table(to: cli.File, file: [u8]) -> Saved fails UnusableFile {
+  table_store.save(to.path(), file) catch e {
+    match e {
+      io.Error(error) => fail UnusableFile { message: error.unquoted() }
+      InTheWay(other) => fail UnusableFile { message: "{to.text()}: not replaced: {other.reason}" }
+    }
+  }
+}
+
+fn report_unsynced(file: cli.File) -> u8 {
+  io.report(3, "labeltable: {file.text()}: replaced, but a power cut may undo that")
 }
 
 // From a file's text to its table: a label on a line gets that line's action, and any other drops.
@@ -111,19 +125,19 @@ fn write_table(map: LabelMap, to: cli.File) -> u8 fails UnusableFile {
     table_format.router_agrees(file, compiled, label)
   }
 
-  saved = table_store.save(to.path(), file) catch e {
-    match e {
-      io.Error(error) => fail UnusableFile { message: error.unquoted() }
-      InTheWay(other) => fail UnusableFile { message: "{to.text()}: not replaced: {other.reason}" }
-    }
-  }
-
-  if saved is :unsynced {
-    return io.report(3, "labeltable: {to.text()}: replaced, but a power cut may undo that")
-  }
-
+  if save_table(to, file) is :unsynced { return report_unsynced(to) }
   Console.print("{report.size_text(map, compiled)}\n{report.file_text(file)}")
   0
+}
+
+fn reroute(target: cli.File, from: Port, to: Port) -> u8 fails UnusableFile {
+  saved = load_table(target)
+  rerouted = saved.replacing(Action(:forward(from)), Action(:forward(to)))
+  count = changes.count(saved, rerouted)
+  file = table_file.encode(rerouted)
+  if count > 0 and save_table(target, file) is :unsynced { return report_unsynced(target) }
+  Console.print("{report.reroute_text(count, from, to)}\n{report.file_text(file)}")
+  if count > 0 { 0 } else { 1 }
 }
 
 fn look_up(map: LabelMap, values: [Int]) -> u8 {
@@ -186,9 +200,9 @@ fn print_changes(saved: PageTable, map: LabelMap) -> u8 {
 }
 
 fn run(command: Command) -> u8 {
-  // Only `compile` changes a file.
+  // Only `compile` and `reroute` change a file.
   claim never uses files except [files.read, table_store.save]
-  claim if command is not :compile(_, _) { table_store.save never called }
+  claim if command is not :compile(_, _) | :reroute(_, _, _) { table_store.save never called }
 
   match command {
     :bench(file, options) => bench(load(file), options.seed)
@@ -197,6 +211,7 @@ fn run(command: Command) -> u8 {
     :lookup(file, values, _) => look_up(load(file), values)
     :compile(file, to) => write_table(load(file), to)
     :diff(saved, file) => print_changes(load_table(saved), load(file))
+    :reroute(file, from, to) => reroute(file, from, to)
   }
 }
 

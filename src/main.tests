@@ -12,6 +12,16 @@ const old_map = """
   1048575 forward 1073741823
   """
 
+const r2_map = """
+  0 pop
+  16001 swap 1
+  16002 forward 1
+  16003 forward 10
+  65536-66815 forward 1
+  70000-70099 forward 2
+  1048575 forward 1073741823
+  """
+
 fn with_tool(scene: fn()) {
   scenarios.run(
     main,
@@ -22,6 +32,7 @@ fn with_tool(scene: fn()) {
       ("empty.map", ""),
       ("cr.map", "# Tunnels\r16 pop\r17 swap 18\r"),
       ("old.map", old_map),
+      ("r2.map", r2_map),
     ],
     scene,
   )
@@ -342,5 +353,131 @@ test "diff refuses a bad table or a bad map, and names the table if both are" wi
       == refusal("twice.map: line 2: label 5 is already mapped on line 1")
     expect run_command("diff old.map {each("edge.map", "r.table")}")
       == refusal("old.map: it isn't a table file, since it doesn't begin with LBLTABLE")
+  })
+}
+
+fn rerouted(exit_code: Int, moved: Str, checksum: Str) -> CommandResult {
+  stdout = "rerouted      {moved}\ntable file    14,356 bytes, checksum {checksum}\n"
+  CommandResult { exit_code, stdout }
+}
+
+test "reroute moves a port's labels, and reports how many and the file as it now is"
+    with scenarios {
+  report = """
+    map           7 rules for 1,385 labels
+    top array     4,096 entries, 8,192 bytes
+    stored pages  6, of 256 actions each, 6,144 bytes
+    shared pages  2, used by 4,092 top entries
+    table size    14,336 bytes, 0.3% of a flat table
+    table file    14,356 bytes, checksum 2d5fe5d6
+    """
+  runs = """
+    16002 forward 7 -> forward 1
+    65536-66815 forward 7 -> forward 1
+    1048575 forward 0 -> forward 1073741823
+    """
+  with_tool(() => {
+    expect run_command("compile r2.map r2.table") == CommandResult { stdout: "{report}\n" }
+    expect run_command("reroute r2.table 1 7")
+      == rerouted(0, "1,281 labels from port 1 to port 7", "e152b3cf")
+    expect run_command("reroute r2.table 1 7")
+      == rerouted(1, "0 labels from port 1 to port 7", "e152b3cf")
+    expect run_command("reroute r2.table 2 2")
+      == rerouted(1, "0 labels from port 2 to port 2", "e152b3cf")
+    expect run_command("reroute r2.table 1073741823 0")
+      == rerouted(0, "1 label from port 1073741823 to port 0", "2d5c3cc2")
+    expect run_command("diff r2.table r2.map") == CommandResult { exit_code: 1, stdout: "{runs}\n" }
+  })
+}
+
+test "a reroute that makes two pages equal writes what compile would" with scenarios {
+  with_tool(() => {
+    before = compile_to("old.map", "r.table")
+    write_file("new.map", old_map.replace("forward 2", "forward 1"))
+    wanted = compile_to("new.map", "wanted.table")
+    expect run_command("reroute r.table 2 1") == CommandResult {
+      stdout: "rerouted      256 labels from port 2 to port 1\n{report.file_text(wanted)}\n",
+    }
+
+    expect read_file_bytes("r.table") == wanted and wanted.size == before.size - 1024
+  })
+}
+
+test "a reroute that changes no label writes nothing" with scenarios {
+  with_tool(() => {
+    before = compile_to("r2.map", "r.table")
+    scenarios.main_host().edit_disk(disk => { disk.failing_changes = [0] })
+    (from, to) = each((2, 2), (3, 2), (0, 2))
+    expect run_command("reroute r.table {from} {to}")
+      == rerouted(1, "0 labels from port {from} to port {to}", "2d5fe5d6")
+    expect read_file_bytes("r.table") == before
+  })
+}
+
+test "reroute refuses a bad port, and changes nothing" with scenarios {
+  with_tool(() => {
+    before = compile_to("r2.map", "r.table")
+    port =
+      each("1073741824", "4294967297", "18446744073709551617", "-1", "1.0", "0x1", "x", "", "1 1")
+    outcome = run_command("reroute r.table {each("2 {port}", "{port} 2")}")
+    expect outcome.exit_code == 2 and outcome.stdout == ""
+    expect read_file_bytes("r.table") == before
+  })
+}
+
+test "reroute refuses what lookup --table does, and changes nothing" with scenarios {
+  with_tool(() => {
+    var damaged = compile_to("r2.map", "damaged.table")
+    damaged[8208] = 0
+    write_file("damaged.table", damaged)
+    write_file("cut.table", "LBLTABLE")
+    path = each("r2.map", "empty.map", "cut.table", "damaged.table", "no.table")
+    before = read_file_bytes(path)
+
+    outcome = run_command("reroute {path} 1 {each(1, 7)}")
+    expect outcome.exit_code == 2 and outcome.stdout == "" and outcome.stderr.contains(path)
+    expect outcome == run_command("lookup --table {path} 0")
+    expect read_file_bytes(path) == before
+  })
+}
+
+test "reroute's exit code says which table is there, whichever write fails" with scenarios {
+  with_tool(() => {
+    write_file("new.map", r2_map.replace("forward 2", "forward 7"))
+    wanted = compile_to("new.map", "wanted.table")
+    before = compile_to("r2.map", "r.table")
+    passing = each(0..=12)
+    scenarios.main_host().edit_disk(disk => { disk.failing_changes = [passing] })
+
+    outcome = run_command("reroute r.table 2 7")
+    if passing == 0 { expect outcome.exit_code == 2 }
+    if passing == 12 { expect outcome.exit_code == 0 }
+    if outcome.exit_code == 0 {
+      expect read_file_bytes("r.table") == wanted and outcome.stderr == ""
+      expect outcome.stdout.starts_with("rerouted      100 labels")
+    } else {
+      expect outcome.exit_code == 2 and outcome.stdout == "" and outcome.stderr.contains("r.table")
+      expect read_file_bytes("r.table") == before
+    }
+  })
+}
+
+test "reroute exits with 3 if the new table is in place, and can't be synced" with scenarios {
+  with_tool(() => {
+    _ = compile_to("r2.map", "r.table")
+    scenarios.main_host().edit_disk(disk => { disk.syncs_before_failure = 1 })
+    expect run_command("reroute r.table 1 7") == CommandResult {
+      exit_code: 3,
+      stderr: "labeltable: r.table: replaced, but a power cut may undo that\n",
+    }
+
+    expect run_command("lookup --table r.table 16002").stdout == "16002 forward 7\n"
+  })
+}
+
+test "a kill or a power cut during a reroute leaves the whole old table or the new" with scenarios {
+  with_tool(() => {
+    _ = compile_to("r2.map", "r.table")
+    scenarios.check_all_or_nothing("reroute r.table 1 7")
   })
 }

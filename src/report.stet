@@ -1,6 +1,6 @@
 // The reports, as text with no final newline.
 import unicode
-import ./actions { label_count, page_size, top_size }
+import ./actions { Port, label_count, page_size, top_size }
 import ./benchmark { Measurement, stream_size }
 import ./label_map { LabelMap }
 import ./page_table { PageTable, page_bytes, top_bytes }
@@ -26,6 +26,10 @@ pub fn size_text(map: LabelMap, compiled: PageTable) -> Text {
     shared pages  {shared}, used by {sharing.entries_that_share.with_commas()} top entries
     table size    {total_bytes.with_commas()} bytes, {of_flat} of a flat table
     """
+}
+
+pub fn reroute_text(count: Int, from: Port, to: Port) -> Text {
+  "rerouted      {count.with_noun("label")} from port {from} to port {to}"
 }
 
 pub fn file_text(file: [u8]) -> Text {
