@@ -33,7 +33,7 @@ Rules 1 to 5 also hold for a table that's read from a file. So a reroute that ma
 - A speedup is shown as `unclear` if the gap between the two times may be noise.
 - An operand of `lookup` that isn't a signed 64-bit integer is a bad argument (exit code 2), and no label is answered.
 - A symbolic link is what it leads to. So `compile` and `reroute` replace a linked table and keep the link, and refuse a link to anything else, or to nothing.
-- If the disk fails just after TABLE was replaced, `compile` or `reroute` writes it once more. If that fails too, it exits with 3: TABLE is the whole new file, but a power cut may bring back the old one. It finds out that TABLE was replaced by reading it back, so if even that fails, or another command has already replaced it again, it exits with 2.
+- If the disk fails just after TABLE was replaced, `compile` or `reroute` writes it once more. If that fails too, it exits with 3: TABLE is the whole new file, but a power cut may bring back the old one. It finds out that TABLE was replaced by reading it back, so if even that fails, it exits with 2. If another command has already replaced TABLE again, `compile` exits with 2, and `reroute` starts again and reports what it finds then, which may be `0 labels`.
 - `compile` and `reroute` print after they've replaced TABLE. So if the output is lost (exit code 101 or 141), TABLE is the new one.
 - A `reroute` that changes no label only reads TABLE. So it exits with 1 even if TABLE couldn't have been replaced, as with a pipe or a read-only file.
 - `compile` replaces a damaged table file too, so long as it begins with `LBLTABLE`. It looks just before it writes, so it misses a file that another program puts there in between.

@@ -62,8 +62,8 @@ fn load_table(file: cli.File) -> PageTable fails UnusableFile {
   }
 }
 
-fn save_table(to: cli.File, file: [u8]) -> Saved fails UnusableFile {
-  table_store.save(to.path(), file) catch e {
+fn save_table(to: cli.File, file: [u8], expected: [u8]?) -> Saved fails UnusableFile {
+  table_store.save(to.path(), file, expected) catch e {
     match e {
       io.Error(error) => fail UnusableFile { message: error.unquoted() }
       InTheWay(other) => fail UnusableFile { message: "{to.text()}: not replaced: {other.reason}" }
@@ -106,7 +106,7 @@ fn print_size(map: LabelMap) -> u8 {
 
 fn write_table(map: LabelMap, to: cli.File) -> u8 fails UnusableFile {
   // The file gives every label just the action that the map gives it.
-  claim before table_store.save(_, bytes) {
+  claim before table_store.save(_, bytes, _) {
     every label: Label {
       operation_in(bytes, label) == action_in(map.rules, label).operation()
     }
@@ -125,19 +125,28 @@ fn write_table(map: LabelMap, to: cli.File) -> u8 fails UnusableFile {
     table_format.router_agrees(file, compiled, label)
   }
 
-  if save_table(to, file) is :unsynced { return report_unsynced(to) }
+  if save_table(to, file, none) is not :synced { return report_unsynced(to) }
   Console.print("{report.size_text(map, compiled)}\n{report.file_text(file)}")
   0
 }
 
 fn reroute(target: cli.File, from: Port, to: Port) -> u8 fails UnusableFile {
-  saved = load_table(target)
-  rerouted = saved.replacing(Action(:forward(from)), Action(:forward(to)))
-  count = changes.count(saved, rerouted)
-  file = table_file.encode(rerouted)
-  if count > 0 and save_table(target, file) is :unsynced { return report_unsynced(target) }
-  Console.print("{report.reroute_text(count, from, to)}\n{report.file_text(file)}")
-  if count > 0 { 0 } else { 1 }
+  loop {
+    loaded = load_table(target)
+    rerouted = loaded.replacing(Action(:forward(from)), Action(:forward(to)))
+    count = changes.count(loaded, rerouted)
+    file = table_file.encode(rerouted)
+    if count > 0 {
+      match save_table(target, file, table_file.encode(loaded)[..]) {
+        :synced => {}
+        :unsynced => return report_unsynced(target)
+        :overtaken => continue  // Another command has replaced the table, so reroute that one.
+      }
+    }
+
+    Console.print("{report.reroute_text(count, from, to)}\n{report.file_text(file)}")
+    return if count > 0 { 0 } else { 1 }
+  }
 }
 
 fn look_up(map: LabelMap, values: [Int]) -> u8 {

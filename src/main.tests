@@ -481,3 +481,45 @@ test "a kill or a power cut during a reroute leaves the whole old table or the n
     scenarios.check_all_or_nothing("reroute r.table 1 7")
   })
 }
+
+test "a reroute and another command at once act as if one came first" with scenarios {
+  with_tool(() => {
+    _ = compile_to("r2.map", "r.table")
+    other = each(
+      "reroute r.table 2 8",
+      "reroute r.table 1 7",
+      "reroute r.table 7 9",
+      "compile old.map r.table",
+    )
+    if each(false, true) {
+      scenarios.check_concurrent("reroute r.table 1 7", other)
+    } else {
+      scenarios.check_concurrent(other, "reroute r.table 1 7")
+    }
+  })
+}
+
+// The first may have to write again, or find that its table has already been replaced.
+test "of two reroutes at once on a failing disk, only one that's refused is left out"
+    with scenarios {
+  set_time_limit(120s)
+  with_tool(() => {
+    _ = compile_to("r2.map", "r.table")
+    (passing, operation) = (each(0..=6), each(1..=50))
+    scenarios.main_host().edit_disk(disk => { disk.failing_changes = [passing] })
+    (first, other) = sim.pause_at_file_operation(
+      operation,
+      1s,
+      () => run_command("reroute r.table 1 7"),
+      _ => run_command("reroute r.table 2 8"),
+    )
+
+    if operation == 50 { expect other is none }  // So no operation was left out.
+    second = other else return
+    first_port = if first.exit_code == 2 { 1 } else { 7 }
+    second_port = if second.exit_code == 2 { 2 } else { 8 }
+    expect first.exit_code != 2 or second.exit_code != 2
+    expect run_command("lookup --table r.table 16002 70000").stdout
+      == "16002 forward {first_port}\n70000 forward {second_port}\n"
+  })
+}

@@ -1,4 +1,5 @@
 // Table files on the disk.
+import file_changes { Snapshot }
 import io
 import ./page_table { PageTable }
 import ./table_file { BadTable, magic }
@@ -24,13 +25,15 @@ pub table InTheWay | reason: Str {
 }
 
 // `unsynced` means that readers get the new file, but a power cut may bring back the old one.
-pub type Saved = synced | unsynced
+// `overtaken` means that another command has replaced the file whose bytes were expected.
+pub type Saved = synced | unsynced | overtaken
 
-// Replaces the file all at once. If this fails, the file is as it was.
-pub fn save(path: Path, file: [u8]) -> Saved fails io.Error | InTheWay {
+// Replaces the file all at once. If this fails, the file is as it was. A table that was made from
+// the old one gives that one's bytes as `expected`, so that it can't undo another command's work.
+pub fn save(path: Path, file: [u8], expected: [u8]?) -> Saved fails io.Error | InTheWay {
   // Nothing is written in place, or before a look at what's there.
   claim never uses files except [files.read, replace_whole]
-  claim before replace_whole(to, bytes) {
+  claim before replace_whole(to, bytes, _) {
     to == path
       and bytes == file
       and (io.stat_no_follow(path) returned none or is_empty_or_table(path) returned true)
@@ -45,22 +48,36 @@ pub fn save(path: Path, file: [u8]) -> Saved fails io.Error | InTheWay {
     if not is_empty_or_table(path) { fail InTheWay.not_a_table }
   }
 
-  replace_whole(path, file) catch e {
+  replace_whole(path, file, expected) catch e {
+    if e.reason is :changed and expected is not none { return :overtaken }
+
     // The last step is to sync the folder. If that's what failed, readers have the new file
     // already, so it's too late to refuse.
     is_in_place = (io.stat(path) != before and io.read(path, file.size) == file) catch _ { false }
-    if not is_in_place { fail e }
-    replace_whole(path, file) catch _ { return :unsynced }
+    if not is_in_place {
+      // Another command may have built on the new file since, and then a refusal would be false.
+      if expected is not none and io.stat(path) != before { return :overtaken }
+      fail e
+    }
+
+    replace_whole(path, file, file) catch _ { return :unsynced }
   }
 
   :synced
 }
 
 // Unlike this, io.save would overwrite a path such as /dev/fd/3 in place.
-fn replace_whole(path: Path, file: [u8]) {
-  claim never uses files except [io.save_with]
+fn replace_whole(path: Path, file: [u8], expected: [u8]?) {
+  claim never uses files except [io.save_with, io.update, Snapshot.replace_if_unchanged]
 
-  io.save_with(path, add => add(file))
+  if expected is some(bytes) {
+    return Snapshot { bytes: copy bytes }.replace_if_unchanged(path, file)
+  }
+
+  // It's busy while a reroute writes. An update waits its turn, but has to read the old file.
+  io.save_with(path, add => add(file)) catch io.Error { reason: :busy, .. } {
+    io.update(path, _ => copy file)
+  }
 }
 
 fn is_empty_or_table(path: Path) -> Bool {
