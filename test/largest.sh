@@ -56,3 +56,17 @@ for table in full.table /dev/zero; do
   [ ! -s out ]
   grep -q "$table: its length is wrong" errors
 done
+
+# Each page forwards one label to port 2, and the rest to port 1. There are 4,096 different ones,
+# since the first label of each is swapped instead.
+awk -v n=$labels 'BEGIN {
+  for (i = 0; i < n; i++) print i, i % 256 == 0 ? "swap " i : i % 256 == 9 ? "forward 2" : "forward 1"
+}' > ports.map
+"$PROGRAM" compile ports.map ports.table > out
+sed 's/forward 1$/forward 1073741823/' ports.map > moved.map
+echo 'rerouted      1,040,384 labels from port 1 to port 1073741823' > wanted
+"$PROGRAM" compile moved.map moved.table | tail -n 1 >> wanted
+"$PROGRAM" reroute ports.table 1 1073741823 > out
+diff wanted out
+cmp ports.table moved.table
+[ "$(wc -c < ports.table)" = 4202516 ]

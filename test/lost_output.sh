@@ -19,6 +19,13 @@ expect_lost lookup one.map 16
 expect_lost lookup one.map 16 1048576
 expect_lost lookup one.map 1048576 $(seq 30000)
 
+# The reroute is made all the same, so the second has nothing to change.
+echo '16 forward 1' > port.map
+"$PROGRAM" compile port.map port.table > out
+expect_lost reroute port.table 1 2
+[ "$("$PROGRAM" lookup --table port.table 16)" = '16 forward 2' ]
+expect_lost reroute port.table 1 2
+
 # These answers are more than a pipe holds. Waiting for the reader loses none of them.
 {
   code=0

@@ -1,5 +1,5 @@
 #!/bin/sh
-# Has the built program, $PROGRAM, compile to places that aren't plain files of its own.
+# Has the built program, $PROGRAM, compile to and reroute what isn't a plain file of its own.
 set -eu
 
 echo '16 pop' > one.map
@@ -40,3 +40,39 @@ exec 3< live.table
 [ -L table.link ]
 cmp live.table other.table
 cmp one.table - <&3
+
+# The same goes for a reroute.
+echo '16 forward 1' > port.map
+echo '16 forward 2' > moved.map
+"$PROGRAM" compile port.map port.table > out
+"$PROGRAM" compile moved.map moved.table > out
+cp port.table live.table
+
+expect_reroute() {
+  wanted=$1
+  shift
+  code=0
+  "$PROGRAM" reroute "$@" > out 2> errors || code=$?
+  [ $code = "$wanted" ] || { echo "rerouting $1 exited with $code"; exit 1; }
+  [ $code != 2 ] || [ ! -s out ]
+}
+
+for path in folder map.link dangling.link /dev/null /dev/zero /dev/fd/3; do
+  expect_reroute 2 $path 1 2 3<> live.table
+done
+
+cat port.table | expect_reroute 2 /dev/stdin 1 2
+[ ! -e nothing ]
+cmp live.table port.table
+
+# With no label to change, it isn't even replaced by the same bytes.
+before=$(stat -c '%i %y' live.table)
+expect_reroute 1 live.table 1 1
+expect_reroute 1 live.table 3 1
+[ "$(stat -c '%i %y' live.table)" = "$before" ]
+
+exec 3< live.table
+expect_reroute 0 table.link 1 2
+[ -L table.link ]
+cmp live.table moved.table
+cmp port.table - <&3
