@@ -4,7 +4,7 @@
 import cli
 import io
 import system
-import ./actions { Action, Label, Port, drop }
+import ./actions { Action, Label, Port, drop, port_count }
 import ./benchmark
 import ./changes
 import ./label_map { LabelMap }
@@ -25,7 +25,8 @@ type Command =
   | lookup(map: cli.File, labels: Values, Lookup)  // print the table's action for each label
   | compile(map: cli.File, table: cli.File)  // write the table to a file
   | diff(table: cli.File, map: cli.File)  // list the labels whose action the map would change
-  | reroute(table: cli.File, from: Port, to: Port)  // move a port's labels to another port
+  // move a port's labels to another port
+  | reroute(table: cli.File, from: PortOperand, to: PortOperand)
 
 data Bench {
   seed: u64 = 1,  // chooses the streams' labels
@@ -37,6 +38,9 @@ data Lookup {
 
 // These may be out of range, since it's for the table to reject them.
 type Values = List<Int> where it.size > 0
+
+// As a Port, a negative one would be refused with the range of a u32.
+type PortOperand = Int where 0 <= it < port_count
 
 Command is cli.Cli
 Bench is cli.Cli { seed as "--seed N" }
@@ -220,7 +224,7 @@ fn run(command: Command) -> u8 {
     :lookup(file, values, _) => look_up(load(file), values)
     :compile(file, to) => write_table(load(file), to)
     :diff(saved, file) => print_changes(load_table(saved), load(file))
-    :reroute(file, from, to) => reroute(file, from, to)
+    :reroute(file, from, to) => reroute(file, u32(from), u32(to))
   }
 }
 

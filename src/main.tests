@@ -523,3 +523,10 @@ test "of two reroutes at once on a failing disk, only one that's refused is left
       == "16002 forward {first_port}\n70000 forward {second_port}\n"
   })
 }
+
+test "a bad port's message gives the range of ports" with scenarios {
+  with_tool(() => {
+    expect run_command("reroute r.table {each("-1", "1073741824")} 7")
+      == refusal("FROM must be 0 to 1073741823 (see --help)")
+  })
+}
