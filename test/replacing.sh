@@ -76,3 +76,9 @@ expect_reroute 0 table.link 1 2
 [ -L table.link ]
 cmp live.table moved.table
 cmp port.table - <&3
+
+# A port isn't taken for the folder of that name, which a link then couldn't lead out of.
+mkdir 2
+ln -s ../live.table 2/table.link
+expect_reroute 0 2/table.link 2 1
+cmp live.table port.table
