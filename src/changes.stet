@@ -16,6 +16,10 @@ pub Run is Shown {
 
 // How many labels have different actions.
 pub fn count(from: PageTable, to: PageTable) -> Int {
+  claim result == range_list(0, 1 << 20).count(label => from.lookup(label) != to.lookup(label))
+  claim (result == 0) == every label in 0..1 << 20 { from.lookup(label) == to.lookup(label) }
+  claim never panics
+
   var changed = 0
   for label in 0..label_count {
     if from.action(u32(label)) != to.action(u32(label)) { changed += 1 }

@@ -15,7 +15,7 @@ import ./page_table { PageTable }
 import ./report
 import ./sorted_map { Rule, action_in }
 import ./table_file { BadTable }
-import ./table_format { operation_in }
+import ./table_format { is_rerouted, operation_in }
 import ./table_store { InTheWay, Saved }
 
 // Compiles a map of 20-bit labels into a two-level lookup table.
@@ -110,8 +110,8 @@ fn print_size(map: LabelMap) -> u8 {
 
 fn write_table(map: LabelMap, to: cli.File) -> u8 fails UnusableFile {
   // The file gives every label just the action that the map gives it.
-  claim before table_store.save(_, bytes, _) {
-    every label: Label {
+  claim before table_store.save(path, bytes, _) {
+    path == to.path() and every label: Label {
       operation_in(bytes, label) == action_in(map.rules, label).operation()
     }
   }
@@ -135,13 +135,53 @@ fn write_table(map: LabelMap, to: cli.File) -> u8 fails UnusableFile {
 }
 
 fn reroute(target: cli.File, from: Port, to: Port) -> u8 fails UnusableFile {
+  // What's saved is a valid table file, and the reroute of the one that it's to replace.
+  claim before table_store.save(path, bytes, expected) {
+    path == target.path()
+      and table_file.decode(bytes) succeeds
+      and expected is some(before)
+      and is_rerouted(before, bytes, from, to)
+  }
+
+  // Nothing is saved unless the table that was just read is accepted, and has a label to move.
+  claim before table_store.save(_, _, _) {
+    last load_table(_) returned loaded and has_label_to_move(loaded, from, to)
+  }
+
+  claim if succeeds and result == 0 { table_store.save returned :synced }
+  claim if succeeds and result == 1 {
+    last load_table(_) returned loaded and not has_label_to_move(loaded, from, to)
+  }
+
+  // A refusal prints nothing, and never follows a save that was made.
+  claim if fails {
+    Console.print never called
+      and not table_store.save returned :synced
+      and not table_store.save returned :unsynced
+  }
+
   loop {
     loaded = load_table(target)
     rerouted = loaded.replacing(Action(:forward(from)), Action(:forward(to)))
     count = changes.count(loaded, rerouted)
     file = table_file.encode(rerouted)
     if count > 0 {
-      match save_table(target, file, table_file.encode(loaded)[..]) {
+      before = table_file.encode(loaded)
+      prove is_rerouted(before, file, from, to) by {
+        prove every label: Label {
+          loaded.lookup(label) is some(was) and operation_in(before, label) == was.operation()
+        } by {
+          table_format.router_agrees(before, loaded, label)
+        }
+
+        prove every label: Label {
+          rerouted.lookup(label) is some(now) and operation_in(file, label) == now.operation()
+        } by {
+          table_format.router_agrees(file, rerouted, label)
+        }
+      }
+
+      match save_table(target, file, before[..]) {
         :synced => {}
         :unsynced => return report_unsynced(target)
         :overtaken => continue  // Another command has replaced the table, so reroute that one.
@@ -151,6 +191,10 @@ fn reroute(target: cli.File, from: Port, to: Port) -> u8 fails UnusableFile {
     Console.print("{report.reroute_text(count, from, to)}\n{report.file_text(file)}")
     return if count > 0 { 0 } else { 1 }
   }
+}
+
+spec fn has_label_to_move(compiled: PageTable, from: Port, to: Port) -> Bool {
+  from != to and any label: Label { compiled.action(label).operation() == :forward(from) }
 }
 
 fn look_up(map: LabelMap, values: [Int]) -> u8 {

@@ -120,10 +120,26 @@ pub fn compile(map: LabelMap) -> PageTable {
 // The table in which the labels that had one action have another. Pages may become equal, so
 // they're all stored afresh.
 pub fn PageTable.replacing(self, from: Action, to: Action) -> PageTable {
+  claim every label in 0..1 << 20 {
+    result.lookup(label) == if @lookup(label) == from { to } else { @lookup(label) }
+  }
+
+  claim never panics
+  claim terminates
+
   var top = [i16(0); top_size], actions = List<Action>(), digests = List<u32>()
   var page = [drop; page_size]
   actions.reserve_exact(@actions.size)
   for high in 0..top_size {
+    invariant is_store(actions, digests) and digests.size <= high
+    invariant every done in 0..high { 0 <= done + top[done] < digests.size }
+    invariant every used in 0..digests.size { is_used(top, high, used) }
+    invariant is_in_order(top, high)
+    invariant every label in 0..high * page_size {
+      actions[Int(top[label / page_size]) * page_size + label]
+        == if @action(u32(label)) == from { to } else { @action(u32(label)) }
+    }
+
     for low in 0..page_size {
       action = @action(u32(high * page_size + low))
       page[low] = if action == from { to } else { action }

@@ -1,7 +1,7 @@
 // What a table file means, as README.md gives it. It never runs: the writer and the reader are
 // proved against it, so it has its own numbers.
 import crc
-import ./actions { Action, Label, Operation }
+import ./actions { Action, Label, Operation, Port }
 import ./page_table { PageTable }
 
 pub spec fn is_file_of(file: [u8], compiled: PageTable) -> Bool {
@@ -39,6 +39,17 @@ pub spec fn operation_in(file: [u8], label: Label) -> Operation? {
   if kind == 1 and operand == 0 { return :pop }
   if kind == 2 and operand < 1 << 20 { return :swap(operand) }
   if kind == 3 { :forward(operand) } else { none }
+}
+
+// To a router, each label that forwarded to `from` forwards to `to`, and no other has changed.
+pub spec fn is_rerouted(before: [u8], after: [u8], from: Port, to: Port) -> Bool {
+  every label: Label {
+    if operation_in(before, label) == :forward(from) {
+      operation_in(after, label) == :forward(to)
+    } else {
+      operation_in(after, label) == operation_in(before, label)
+    }
+  }
 }
 
 pub proof fn router_agrees(file: [u8], compiled: PageTable, label: Label) {

@@ -41,6 +41,11 @@ pub fn save(path: Path, file: [u8], expected: [u8]?) -> Saved fails io.Error | I
 
   claim if succeeds and result is :synced { replace_whole returned _ }
 
+  // If bytes are expected, nothing is replaced but those or the new ones.
+  claim before replace_whole(_, _, replaced) {
+    expected is none or replaced == expected or replaced == file
+  }
+
   is_taken = io.stat_no_follow(path) is not none  // Even by a link that leads nowhere.
   before = io.stat(path)
   if is_taken or before is not none {
@@ -69,6 +74,10 @@ pub fn save(path: Path, file: [u8], expected: [u8]?) -> Saved fails io.Error | I
 // Unlike this, io.save would overwrite a path such as /dev/fd/3 in place.
 fn replace_whole(path: Path, file: [u8], expected: [u8]?) {
   claim never uses files except [io.save_with, io.update, Snapshot.replace_if_unchanged]
+  claim if expected is not none { io.save_with never called and io.update never called }
+  claim before Snapshot.replace_if_unchanged(snapshot, to, bytes, _) {
+    snapshot.bytes == expected and to == path and bytes == file
+  }
 
   if expected is some(bytes) {
     return Snapshot { bytes: copy bytes }.replace_if_unchanged(path, file)
