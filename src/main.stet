@@ -123,6 +123,8 @@ fn write_table(map: LabelMap, to: cli.File) -> u8 fails UnusableFile {
 
   compiled = page_table.compile(map)
   file = table_file.encode(compiled)
+
+  // A router gets from the file what a lookup gets from the table.
   prove every label: Label {
     operation_in(file, label) == action_in(map.rules, label).operation()
   } by {
@@ -167,18 +169,16 @@ fn reroute(target: cli.File, from: Port, to: Port) -> u8 fails UnusableFile {
     file = table_file.encode(rerouted)
     if count > 0 {
       before = table_file.encode(loaded)
-      prove is_rerouted(before, file, from, to) by {
-        prove every label: Label {
-          loaded.lookup(label) is some(was) and operation_in(before, label) == was.operation()
-        } by {
-          table_format.router_agrees(before, loaded, label)
-        }
 
-        prove every label: Label {
-          rerouted.lookup(label) is some(now) and operation_in(file, label) == now.operation()
-        } by {
-          table_format.router_agrees(file, rerouted, label)
-        }
+      // A router gets from each file what a lookup gets from its table.
+      prove every label: Label {
+        loaded.lookup(label) is some(was)
+          and rerouted.lookup(label) is some(now)
+          and operation_in(before, label) == was.operation()
+          and operation_in(file, label) == now.operation()
+      } by {
+        table_format.router_agrees(before, loaded, label)
+        table_format.router_agrees(file, rerouted, label)
       }
 
       match save_table(target, file, before[..]) {

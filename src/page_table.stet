@@ -133,8 +133,6 @@ pub fn PageTable.replacing(self, from: Action, to: Action) -> PageTable {
   for high in 0..top_size {
     invariant is_store(actions, digests) and digests.size <= high
     invariant every done in 0..high { 0 <= done + top[done] < digests.size }
-    invariant every used in 0..digests.size { is_used(top, high, used) }
-    invariant is_in_order(top, high)
     invariant every label in 0..high * page_size {
       actions[Int(top[label / page_size]) * page_size + label]
         == if @action(u32(label)) == from { to } else { @action(u32(label)) }
