@@ -37,5 +37,5 @@ Rules 1 to 5 also hold for a table that's read from a file. So a reroute that ma
 - `compile` and `reroute` print after they've replaced TABLE. So if the output is lost (exit code 101 or 141), TABLE is the new one.
 - A `reroute` that changes no label only reads TABLE. So it exits with 1 even if TABLE couldn't have been replaced, as with a pipe or a read-only file.
 - `compile` replaces a damaged table file too, so long as it begins with `LBLTABLE`. It looks just before it writes, so it misses a file that another program puts there in between.
-- A `compile` or a `reroute` that's killed may leave a hidden, unfinished file beside TABLE. The next one removes it.
+- A `compile` or a `reroute` that's killed may leave a hidden, unfinished file beside TABLE. The next one removes it. A `reroute` is refused if it may not, as when the file is another user's.
 - If both of `diff`'s files are bad, it names the table file.

@@ -35,9 +35,17 @@ Build it with `stet build -o tmp/labeltable`.
     16001 swap 17001 -> pop
     65536-65791 forward 1 -> drop
 
-Both refuse a table file unless it's exactly what `compile` would write for some map, and say what's wrong.
+`reroute TABLE FROM TO` changes the table file so that every label that forwards to port FROM forwards to port TO. It needs no map, and replaces TABLE as `compile` does. If no label would change, it leaves TABLE untouched.
 
-The exit code is 1 if `lookup` rejected a value or `diff` listed a label, and 2 if the arguments or a file can't be used. It's 3 if TABLE was replaced and the disk then kept failing, so that a power cut may undo it. If output was lost it's 101 instead, as on a full disk, or 141 for a pipe that was closed.
+    $ tmp/labeltable reroute r2.table 1 7
+    rerouted      1,281 labels from port 1 to port 7
+    table file    14,356 bytes, checksum e152b3cf
+
+Reroutes and compiles of one table can run at once, and act as if they ran one after another. The map isn't changed, so compiling it again undoes a reroute.
+
+`lookup --table`, `diff` and `reroute` refuse a table file unless it's exactly what `compile` would write for some map, and say what's wrong.
+
+The exit code is 1 if `lookup` rejected a value, `diff` listed a label or `reroute` changed none, and 2 if the arguments or a file can't be used. It's 3 if TABLE was replaced and the disk then kept failing, so that a power cut may undo it. If output was lost it's 101 instead, as on a full disk, or 141 for a pipe that was closed.
 
 ## The map file
 Each line has a label, or a range that includes both its ends, and then an action. Lines may come in any order, and `#` begins a comment. They end with LF or CR LF, and a CR in the middle of one makes it a bad line.
@@ -67,7 +75,7 @@ Every number is unsigned and little-endian.
 
 Pages are numbered from 0, in the order that the top entries first use them. Each is used, and no two are the same. An action's low two bits are 0 for drop, 1 for pop, 2 for swap and 3 for forward. The other 30 are the new label or the port, or else zero. So maps that give every label the same action give the same bytes.
 
-The largest file has 4,202,516 bytes. Compiling it took about 25 ms, loading it 15 ms, and a `diff` of all its labels 80 ms and 25 MB.
+The largest file has 4,202,516 bytes. Compiling it took about 25 ms, loading it 15 ms, and a `diff` of all its labels 80 ms and 25 MB. Rerouting nearly all of them took 30 ms and 23 MB.
 
 ## The benchmark
 - **uniform** draws evenly from the labels in the map.
@@ -109,7 +117,10 @@ src/table_format.stet says what a table file means. For every map and every file
 - Maps that give every label the same action give the same bytes.
 - `lookup --table` prints the table's answer for each value, in order, with the same lines and result as `lookup`.
 - `diff` prints a line for each longest run of labels that change, in ascending order, and nothing else. Its result is 0 exactly if no label would change. How a line is spelled is only tested.
-- Only `compile` changes a file, and only by Stet's all-at-once save, after a look at what's there.
+- **In the bytes that `reroute` saves, each label that forwarded to FROM forwards to TO, and every other label has the action that it had,** to a router that goes by the layout. They're a table file that's accepted, so no two pages are the same. It asks Stet to save them only if TABLE still has the bytes that they were made from.
+- `reroute` tries to save only if it has accepted the table and a label would change. Its result is 0 only if the save succeeded, and 1 only if the table that it last read had no label to change. If it refuses, it has printed nothing, and no save has reported success. That a failed save leaves TABLE as it was is only tested.
+- The count of labels whose action differs between two tables is right. That `reroute` prints it is only tested.
+- Only `compile` and `reroute` change a file, and only by Stet's all-at-once saves, after a look at what's there.
 
 ## What's checked as it runs
 Each pass that `bench` times has to come to the same checksum as the map's own actions for that stream, or the program panics. The checksum is a sum, so it doesn't check each answer, or the order of the labels.
@@ -117,11 +128,12 @@ Each pass that `bench` times has to come to the same checksum as the map's own a
 ## What's only tested
 - That src/map_format.stet is the format that's described above, and that an action is printed as it's written there.
 - That src/table_format.stet is the layout that's described above.
-- That TABLE is the whole old file or the whole new one after a kill, a power cut, a failed write or two compiles at once, and the old one after exit code 2, so long as the disk can still be read.
-- Which files `compile` will replace.
+- That TABLE is the whole old file or the whole new one after a kill, a power cut, a failed write or two commands at once, and the old one after exit code 2, so long as the disk can still be read.
+- That no change is lost when a reroute runs at the same time as another, or as a compile.
+- Which files `compile` and `reroute` will replace.
 - The line and the reason that are given when a file is refused.
 - That the vectors read the common lines themselves, and that the search has one item for each rule. Only the times depend on these.
 - That a large file is read again if its size or time changes while its pieces are read.
-- The command line, opening the file, the rest of the size report, the streams, the timing, and what `size`, `bench` and `compile` print.
+- The command line, opening the file, the rest of the size report, the streams, the timing, and what `size`, `bench`, `compile` and `reroute` print.
 
-One script looks up every label of the largest map and of its table file with the built program. Another runs a map with every kind of line, and a third compiles to links, pipes and devices.
+One script looks up every label of the largest map and of its table file with the built program, and reroutes a table of that size. Others run a map with every kind of line, compile to and reroute links, pipes and devices, and run 16 reroutes and a compile at once.
