@@ -94,33 +94,40 @@ load/ reads and compiles a busy router's map of 400,000 lines 100 times, half of
 On four cores it took about 2.6 s and 9 MB. Reading and compiling the map took 3 to 4 ms each time, and the lookups took 2.2 s.
 
 ## What's proved
-src/map_format.stet says what a map file means, and the proofs start from there. For every file:
-- **It's used as it's written, or refused.** The vector reader and the plain one both accept a file exactly if every line is good and no label is mapped twice. The map then has just the file's rules, so no line is skipped. For a large file, see below.
+The proofs cover each command's work, from its files' bytes to its answers. These steps around that work are only tested, for every rule below:
+- That a command is given the right arguments and files, such as FROM and TO in that order, and that the program exits with the command's code.
+- That the last step of a save puts the new bytes in TABLE, and reports a failure if it can't.
+- That a command doesn't refuse a good file that it could have read or replaced.
+
+**Maps.** src/map_format.stet says what a map file means. For every file:
+- **It's used as it's written, or refused.** Its text is accepted exactly if every line is good and no label is mapped twice. No line is skipped, and no rule is made up.
 - **The table follows the rules.** Each label of each rule gets that rule's action, and every other label from 0 to 2^20 - 1 is dropped.
 - The binary search gives the same answer as the table, for every value.
 - No two stored pages have the same contents.
-- Both lookups reject exactly the values outside 20 bits, and never index out of range or panic.
-- Neither lookup allocates or frees memory.
-- Parsing, building the map, compiling it and building the sorted map never panic, unless memory runs out.
-- `lookup MAP` prints the rules' answer for each value, in order, and its result is 1 exactly if it rejected one. Making that the exit code is only tested.
-- A command exits with 0 or 1 only if the lines that it printed were flushed without a failure.
-- A timed pass of either method adds up the actions that the rules give its labels.
-- The map's counts of rules and of mapped labels are right.
+- A lookup, in the table or by the search, rejects exactly the values outside 20 bits. It never indexes out of range, panics, or allocates or frees memory.
+- Parsing a map, and building its table and its sorted map, never panic unless memory runs out.
+- `lookup` prints the map's answer for each value, in order. It exits with 1 if it rejected one, and otherwise with 0.
+- Each pass that `bench` times adds up the actions that the map gives the stream's labels.
+- The counts of rules and of mapped labels are right.
 
-**A file of over 128 KB** is proved to give a map of just its rules too, as long as nothing changes it while its pieces are read. That takes Stet's word that work on several cores has a plain loop's result. Cutting the file into pieces and sharing them out isn't proved never to panic.
+A map of over 128 KB is proved to be used as it's written only if nothing changes it while it's read. That proof trusts Stet to give the same result on several cores as on one. Cutting the file into pieces and sharing them out isn't proved never to panic.
 
-src/table_format.stet says what a table file means. For every map and every file:
-- **The bytes that `compile` saves give every label just the action that the map gives it,** to a router that goes by the layout. It exits with 0 only if the save succeeded, and prints nothing if it refuses.
-- **A table file is used exactly as it was written, or refused.** Whatever `compile` writes reads back as the same table. Bytes that are accepted are just those that `compile` writes for any map with the same answers.
-- Decoding a file always ends, and never panics, unless memory runs out.
-- A table that's read from a file has no two pages the same, and its lookup is the one above.
+**Table files.** src/table_format.stet says what a router makes of a table file. For every map and every file:
+- **The bytes that `compile` saves give every label just the action that the map gives it.**
+- **A table file is used exactly as it was written, or refused.** The bytes that `compile` makes read back as the same table, and a file is accepted only if it's byte for byte what `compile` makes for its answers.
+- Decoding a file always ends, and never panics unless memory runs out.
 - Maps that give every label the same action give the same bytes.
-- `lookup --table` prints the table's answer for each value, in order, with the same lines and result as `lookup`.
-- `diff` prints a line for each longest run of labels that change, in ascending order, and nothing else. Its result is 0 exactly if no label would change. How a line is spelled is only tested.
-- **In the bytes that `reroute` saves, each label that forwarded to FROM forwards to TO, and every other label has the action that it had,** to a router that goes by the layout. They're a table file that's accepted, so no two pages are the same. It asks Stet to save them only if TABLE still has the bytes that they were made from.
-- `reroute` tries to save only if it has accepted the table and a label would change. Its result is 0 only if the save succeeded, and 1 only if the table that it last read had no label to change. If it refuses, it has printed nothing, and no save has reported success. That a failed save leaves TABLE as it was is only tested.
-- The count of labels whose action differs between two tables is right. That `reroute` prints it is only tested.
-- Only `compile` and `reroute` change a file, and only by Stet's all-at-once saves, after a look at what's there.
+- A table that's read from a file has no two pages the same, and its lookups are as safe as those above. `lookup --table` prints its answers just as `lookup` does.
+- `diff` prints a line for each longest run of labels that change, in ascending order, and nothing else. It exits with 0 if no label would change, and otherwise with 1. How a line is spelled is only tested.
+- **In the bytes that `reroute` saves, each label that forwarded to FROM forwards to TO, and every other label has the action that it had.** They're a valid table file. That's about the table that `reroute` read: it isn't proved that a change by another command is never lost.
+- `reroute` tries to save only if the table is valid and a label would change. It exits with 1 only if the table that it last read had no label to change.
+- The count of labels that `reroute` changes is worked out correctly. That it's the number that's printed is only tested.
+
+**Saving and printing.**
+- Only `compile` and `reroute` change a file, and only by Stet's all-at-once saves.
+- They exit with 0 only after a save that reported success.
+- If either refuses, it prints nothing on standard output. `reroute` never refuses after a save that reported success. That a failed save leaves TABLE as it was is only tested.
+- A command exits with 0 or 1 only if no failure was reported in writing its output.
 
 ## What's checked as it runs
 Each pass that `bench` times has to come to the same checksum as the map's own actions for that stream, or the program panics. The checksum is a sum, so it doesn't check each answer, or the order of the labels.
