@@ -4,7 +4,7 @@ import ./sample_maps { Stretch, label_map_of, map_of }
 import ./sorted_map { SortedMap }
 
 fn lines(from: Str, to: Str) -> List<Text> {
-  between(compile(parse(from)), compile(parse(to))).map(run => "{run}")
+  between(compile(parse("{from}\n")), compile(parse("{to}\n"))).map(run => "{run}")
 }
 
 test "a run goes on across rules and pages, to both ends of the label space" {

@@ -10,6 +10,7 @@ const old_map = """
   66560-66815 forward 2
   600000-600255 drop
   1048575 forward 1073741823
+
   """
 
 const r2_map = """
@@ -20,6 +21,7 @@ const r2_map = """
   65536-66815 forward 1
   70000-70099 forward 2
   1048575 forward 1073741823
+
   """
 
 fn with_tool(scene: fn()) {
@@ -29,7 +31,7 @@ fn with_tool(scene: fn()) {
     files: [
       ("edge.map", "0 pop\n100-199 swap 2000\n1024-2047 forward 7\n"),
       ("twice.map", "1-9 pop\n5 drop\n"),
-      ("empty.map", ""),
+      ("empty.map", "\n"),
       ("cr.map", "# Tunnels\r16 pop\r17 swap 18\r"),
       ("old.map", old_map),
       ("r2.map", r2_map),
@@ -310,6 +312,7 @@ test "diff lists each run of labels that the map would change" with scenarios {
     66101-66815 forward 1
     700000 drop
     1048574-1048575 swap 1048575
+
     """
   runs = """
     16001 swap 17001 -> pop
@@ -338,6 +341,7 @@ test "diff prints nothing for another map with the same answers" with scenarios 
     16001 swap 17001
     1-15 drop
     0 pop
+
     """
   with_tool(() => {
     write_file("same.map", same_map)
@@ -431,7 +435,8 @@ test "reroute refuses what lookup --table does, and changes nothing" with scenar
     damaged[8208] = 0
     write_file("damaged.table", damaged)
     write_file("cut.table", "LBLTABLE")
-    path = each("r2.map", "empty.map", "cut.table", "damaged.table", "no.table")
+    write_file("empty.table", "")
+    path = each("r2.map", "empty.table", "cut.table", "damaged.table", "no.table")
     before = read_file_bytes(path)
 
     outcome = run_command("reroute {path} 1 {each(1, 7)}")

@@ -3,14 +3,14 @@ import sim
 import ./actions { Operation }
 import ./sample_maps { Stretch, map_of }
 
-// Returns the message with which a file is refused.
-fn refusal(file: Str) -> Text? {
-  _ = parse(file) catch e { return "{e}" }
+// Returns the message with which a file of these lines is refused. It ends the last of them.
+fn refusal(lines: Str) -> Text? {
+  _ = parse("{lines}\n") catch e { return "{e}" }
   none
 }
 
 test "each kind of line, in any order" {
-  map = parse("# edge router\n300 forward 7\r\n\n\t100-199  swap 2000 # core\n16 pop#x\n400 drop")
+  map = parse("# edge router\n300 forward 7\r\n\n\t100-199  swap 2000 # core\n16 pop#x\n400 drop\n")
   expect map.sorted().rules == [
     Rule { first: 16, last: 16, action: Action(:pop) },
     Rule { first: 100, last: 199, action: Action(:swap(2000)) },
@@ -20,7 +20,7 @@ test "each kind of line, in any order" {
 }
 
 test "a file with no rules is an empty map" {
-  expect parse(each("", "\n \n", "# 16 pop")).sorted().rules.is_empty()
+  expect parse(each("\n", "\n \n", "# 16 pop\n")).sorted().rules.is_empty()
 }
 
 test "the largest numbers are accepted" {
@@ -82,7 +82,7 @@ test "two lines of any kinds are refused exactly when they have a label in commo
 
 test "any rule reads back as it was written" (label: Label, operation: Operation) {
   action = Action(operation)
-  expect parse("{label} {action}").sorted().rules == [Rule { first: label, last: label, action }]
+  expect parse("{label} {action}\n").sorted().rules == [Rule { first: label, last: label, action }]
 }
 
 test "a map reads back from its lines in any order" (stretches: List<Stretch>, seed: u8) {
@@ -90,7 +90,7 @@ test "a map reads back from its lines in any order" (stretches: List<Stretch>, s
   var lines = map.rules.map(rule => "{rule.first}-{rule.last} {rule.action}")
   var rng = random.new(seed)
   rng.shuffle(edit lines)
-  expect parse(lines.join("\n")).sorted().rules == map.rules
+  expect parse(lines.join("\n") + "\n").sorted().rules == map.rules
 }
 
 // The ways that editors and file transfers end a line.
@@ -193,7 +193,7 @@ test "a common line with a byte changed, added or removed is read as the plain r
     }
 
     for text in damaged {
-      plain: List<Rule>? = plain_parse(text).rules catch _ { none }
+      plain: List<Rule>? = plain_parse(concat([text, "\n"])).rules catch _ { none }
       expect batch_of(concat(["# 1 forward 1\n", text, "\n"])).map(rules_of) == plain
     }
   }

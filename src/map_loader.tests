@@ -35,7 +35,7 @@ fn large_file() -> Text {
 }
 
 test "a file of several pieces has the plain reader's rules, whichever core gets there first" {
-  file = large_file() + "1048575 pop"
+  file = large_file() + "1048575 pop\n"
   io.save("large.map", file)
   simulate(only: [], () => {
     expect read_pieces("large.map")?.sorted().rules == plain_parse(file).rules
@@ -46,9 +46,9 @@ test "a file of several pieces has the plain reader's rules, whichever core gets
 test "a line at the edge of a piece is read once, wherever the edge and the file's end fall" {
   first = "1 pop\n{"#".repeat(piece_size - each(7, 8, 10, 15, 16))}\n2 swap 3\n4 pop\n"
   size = each(piece_size + overlap, 2 * piece_size, 2 * piece_size + 1)
-  io.save("edge.map", first + "{"#".repeat(size - first.size - 6)}\n5 pop")
+  io.save("edge.map", first + "{"#".repeat(size - first.size - 7)}\n5 pop\n")
   expect read_pieces("edge.map")?.sorted().rules
-    == plain_parse("1 pop\n2 swap 3\n4 pop\n5 pop").rules
+    == plain_parse("1 pop\n2 swap 3\n4 pop\n5 pop\n").rules
 }
 
 test "a failing disk gives an error or the whole map, and never part of it" {

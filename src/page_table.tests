@@ -25,8 +25,8 @@ test "every label gets the map's action, from both the table and the reference" 
     "0 pop\n255-256 swap 9\n511 forward 1\n512 drop\n1000-70000 forward 2\n1048575 swap 0",
     "1-1000 swap 1\n1001-2047 swap 2\n2048-9000 forward 253\n9001-9999 forward 252",
   )
-  map = plain_parse(file)
-  compiled = compile(parse(file))
+  map = plain_parse("{file}\n")
+  compiled = compile(parse("{file}\n"))
   for label, action in flat_table(map) {
     expect compiled.lookup(label) == action and map.lookup(label) == action
   }
@@ -48,18 +48,18 @@ test "the table agrees with the reference around the ends of each rule" (stretch
 }
 
 test "a value outside 20 bits is rejected, even if its low bits are mapped" {
-  compiled = compile(parse("0-1048575 pop"))
+  compiled = compile(parse("0-1048575 pop\n"))
   expect compiled.lookup(each(-1, 1 << 20, 1 << 32, Int.min_value(), Int.max_value())) is none
 }
 
 test "equal pages are stored once, however their rules are written" {
-  compiled = compile(parse("0-9 pop\n256-260 pop\n261-265 pop\n512-767 drop"))
+  compiled = compile(parse("0-9 pop\n256-260 pop\n261-265 pop\n512-767 drop\n"))
   expect compiled.pages().size == 2
   expect compiled.positions()[..4] == [0, 0, 1, 1]
 }
 
 test "pages that differ only in their last action are kept apart" {
-  compiled = compile(parse("255 forward 1\n511 forward 2\n767 swap 1"))
+  compiled = compile(parse("255 forward 1\n511 forward 2\n767 swap 1\n"))
   expect compiled.pages().size == 4
 }
 
@@ -77,11 +77,11 @@ test "every page can be different" {
 }
 
 test "a page counts as shared from its second top entry on" {
-  expect compile(parse("")).sharing()
+  expect compile(parse("\n")).sharing()
     == Sharing { stored_pages: 1, shared_pages: 1, entries_that_share: 4096 }
-  expect compile(parse("0 pop")).sharing()
+  expect compile(parse("0 pop\n")).sharing()
     == Sharing { stored_pages: 2, shared_pages: 1, entries_that_share: 4095 }
-  expect compile(parse("0 pop\n512 pop")).sharing()
+  expect compile(parse("0 pop\n512 pop\n")).sharing()
     == Sharing { stored_pages: 2, shared_pages: 2, entries_that_share: 4096 }
 }
 
@@ -94,13 +94,13 @@ test "pages whose digests are equal are still told apart" {
 }
 
 test "replacing an action leaves other kinds of action with the same number alone" {
-  compiled = compile(parse("0 forward 0\n1 swap 0\n2 pop\n3 forward 1\n1048575 forward 0"))
+  compiled = compile(parse("0 forward 0\n1 swap 0\n2 pop\n3 forward 1\n1048575 forward 0\n"))
   expect compiled.replacing(Action(:forward(0)), Action(:forward(9)))
-    == compile(parse("0 forward 9\n1 swap 0\n2 pop\n3 forward 1\n1048575 forward 9"))
+    == compile(parse("0 forward 9\n1 swap 0\n2 pop\n3 forward 1\n1048575 forward 9\n"))
 }
 
 test "pages that become equal are stored once, and later ones move up" {
-  compiled = compile(parse("0 forward 1\n256 pop\n512 forward 2\n768 swap 3"))
+  compiled = compile(parse("0 forward 1\n256 pop\n512 forward 2\n768 swap 3\n"))
   (from, to) = each((1, 2), (2, 1))
   replaced = compiled.replacing(Action(:forward(u32(from))), Action(:forward(u32(to))))
   expect compiled.page_count() == 5 and replaced.page_count() == 4

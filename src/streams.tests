@@ -6,7 +6,7 @@ fn is_in_two_ranges(label: u32) -> Bool { label is 1000..=1999 | 500_000..=500_9
 
 fn stream_of(file: Str, pattern: Pattern, seed: Int = 1) -> Stream {
   var rng = random.new(seed)
-  Source(parse(file)).stream(pattern, 10_000, edit rng)
+  Source(parse("{file}\n")).stream(pattern, 10_000, edit rng)
 }
 
 test "a uniform stream is spread over the mapped labels" {
@@ -50,7 +50,7 @@ test "the seed decides the stream" {
 // The plain version: draws from a list of the mapped labels and a list of the others.
 fn plain_stream(file: Str, pattern: Pattern, seed: Int) -> Stream {
   var mapped = List<u32>(), unmapped = List<u32>(), next = 0
-  for rule in plain_parse(file).rules {
+  for rule in plain_parse("{file}\n").rules {
     for label in next..rule.first { unmapped.push(u32(label)) }
     for label in rule.first..=rule.last { mapped.push(u32(label)) }
     next = Int(rule.last) + 1

@@ -2,7 +2,7 @@ import ./map_file { parse }
 import ./page_table { compile }
 import ./sample_maps { Stretch, label_map_of, map_of }
 
-fn file_of(map: Str) -> List<u8> { encode(compile(parse(map))) }
+fn file_of(map: Str) -> List<u8> { encode(compile(parse("{map}\n"))) }
 
 // A file with a right checksum, whatever its parts say. The last of the top entries is repeated,
 // and each page is filled up with drops.

@@ -41,7 +41,7 @@ seq 0 $((labels - 1)) | xargs -n $batch "$PROGRAM" lookup --table full.table | c
 # Its map changes nothing, and an empty map changes each label in a way of its own.
 "$PROGRAM" diff full.table full.map > out
 [ ! -s out ]
-: > empty.map
+echo > empty.map
 code=0
 "$PROGRAM" diff full.table empty.map > out || code=$?
 [ $code = 1 ]

@@ -3,6 +3,7 @@
 set -eu
 
 echo '16 pop' > one.map
+echo > empty.map
 
 expect_lost() {
   code=0
@@ -14,7 +15,7 @@ expect_lost() {
 expect_lost size one.map
 expect_lost compile one.map one.table
 expect_lost lookup --table one.table 16 1048576
-expect_lost diff one.table /dev/null
+expect_lost diff one.table empty.map
 expect_lost lookup one.map 16
 expect_lost lookup one.map 16 1048576
 expect_lost lookup one.map 1048576 $(seq 30000)
