@@ -205,6 +205,59 @@ test "a map that's refused leaves the table as it was, or absent" with scenarios
   })
 }
 
+fn incomplete(map: Str, line: Int) -> CommandResult {
+  refusal("{map}: line {line}: incomplete: a map must end with a line end, LF or CR LF")
+}
+
+test "a map that stops short of a line end is refused, and the table stays" with scenarios {
+  report = """
+    map           3 rules for 3 labels
+    top array     4,096 entries, 8,192 bytes
+    stored pages  2, of 256 actions each, 2,048 bytes
+    shared pages  1, used by 4,095 top entries
+    table size    10,240 bytes, 0.2% of a flat table
+    table file    10,260 bytes, checksum 84282c4c
+    """
+  with_tool(() => {
+    write_file("whole.map", "1 pop\n2 forward 12\n3 pop\n")
+    expect run_command("compile whole.map r3.table") == CommandResult { stdout: "{report}\n" }
+    before = read_file_bytes("r3.table")
+
+    (text, line) = each(
+      ("1 pop\n2 forward 1", 2),
+      ("1 pop\n2 forw", 2),
+      ("", 1),
+      ("1 pop\n# Core li", 2),
+      ("1 pop\r\n2 forward 12\r", 2),
+    )
+    write_file("cut.map", text)
+    commands = [
+      "compile cut.map r3.table",
+      "diff r3.table cut.map",
+      "lookup cut.map 2",
+      "size cut.map",
+      "bench cut.map",
+    ]
+    for command in commands { expect run_command(command) == incomplete("cut.map", line) }
+    expect read_file_bytes("r3.table") == before
+  })
+}
+
+test "a map may end with CR LF, or be just a blank line or a comment" with scenarios {
+  with_tool(() => {
+    write_file("whole.map", "1 pop\n2 forward 12\n3 pop\n")
+    _ = compile_to("whole.map", "r3.table")
+
+    write_file("crlf.map", "1 pop\r\n2 forward 12\r\n")
+    expect run_command("diff r3.table crlf.map")
+      == CommandResult { exit_code: 1, stdout: "3 pop -> drop\n" }
+
+    write_file("blank.map", each("\n", "\r\n", "# Nothing yet\n"))
+    runs = "1 pop -> drop\n2 forward 12 -> drop\n3 pop -> drop\n"
+    expect run_command("diff r3.table blank.map") == CommandResult { exit_code: 1, stdout: runs }
+  })
+}
+
 test "compile's exit code says which table is there, whichever write fails" with scenarios {
   with_tool(() => {
     wanted = compile_to("edge.map", "wanted.table")
