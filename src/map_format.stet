@@ -4,8 +4,13 @@ import ./sorted_map { Rule, are_apart }
 
 pub type Meaning = blank | rule(Rule) | bad
 
-// Every line is good, and no label is mapped twice.
-pub spec fn is_valid(file: [u8]) -> Bool { has_good_lines(file) and are_apart(rules_in(file)) }
+// The file is complete, every line is good, and no label is mapped twice.
+pub spec fn is_valid(file: [u8]) -> Bool {
+  is_complete(file) and has_good_lines(file) and are_apart(rules_in(file))
+}
+
+// It ends with LF or CR LF. Any other file may be one whose writer stopped early.
+pub spec fn is_complete(file: [u8]) -> Bool { file.size > 0 and file[file.size - 1] == '\n' }
 
 pub spec fn has_good_lines(file: [u8]) -> Bool {
   every line in file.parts('\n') { meaning_of(line) is not :bad }
