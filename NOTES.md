@@ -15,6 +15,7 @@
 9. TABLE is always the whole old file or the whole new one.
 10. After a reroute, each label that forwarded to FROM forwards to TO, and every other label has the action that it had.
 11. A reroute that's refused changes nothing.
+12. A map that doesn't end with a line end is never used.
 
 Rules 1 to 5 also hold for a table that's read from a file. So a reroute that makes two pages the same stores them once, and the file shrinks.
 
@@ -29,7 +30,8 @@ Rules 1 to 5 also hold for a table that's read from a file. So a reroute that ma
 - The page of drops is stored and counted like any other, and only if some top entry points to it.
 - A map that begins with a byte-order mark is refused, as having a bad label on line 1.
 - Unicode's own line separators, such as U+2028, don't end a line or a comment.
-- An empty map is valid. If a map has no mapped labels, or no unmapped ones, the streams use the kind that it has, and the `mapped` column shows that.
+- A map that's incomplete is refused as that, whatever other faults it has.
+- If a map has no mapped labels, or no unmapped ones, the streams use the kind that it has, and the `mapped` column shows that.
 - A speedup is shown as `unclear` if the gap between the two times may be noise.
 - An operand of `lookup` that isn't a signed 64-bit integer is a bad argument (exit code 2), and no label is answered.
 - A symbolic link is what it leads to. So `compile` and `reroute` replace a linked table and keep the link, and refuse a link to anything else, or to nothing.

@@ -57,6 +57,8 @@ Each line has a label, or a range that includes both its ends, and then an actio
 
 Numbers are decimal. A label is from 0 to 1,048,575, and a port from 0 to 1,073,741,823. A bad line, or a label that's mapped twice, refuses the whole file, and the message gives the line.
 
+A map must end with a line end. Every command refuses one that doesn't as `incomplete`, from a file or a pipe, even if it stops in a comment or has no bytes at all. A map of just a blank line or a comment line is valid, and drops every label. A cut just after a line end can't be noticed, and the labels after it are dropped.
+
 To change a map that may be in use, write a new file and rename it over the old one.
 
 A file of over 128 KB is read in pieces on all cores, or on as many as `STET_CORES` says. A line is read fastest if it pops, swaps or forwards one label, with single spaces and no comment.
@@ -100,7 +102,7 @@ The proofs cover each command's work, from its files' bytes to its answers. Thes
 - That a command doesn't refuse a good file that it could have read or replaced.
 
 **Maps.** src/map_format.stet says what a map file means. For every file:
-- **It's used as it's written, or refused.** Its text is accepted exactly if every line is good and no label is mapped twice. No line is skipped, and no rule is made up.
+- **It's used as it's written, or refused.** Its text is accepted exactly if it ends with a line end, every line is good and no label is mapped twice. No line is skipped, and no rule is made up.
 - **The table follows the rules.** Each label of each rule gets that rule's action, and every other label from 0 to 2^20 - 1 is dropped.
 - The binary search gives the same answer as the table, for every value.
 - No two stored pages have the same contents.

@@ -32,7 +32,7 @@ fn with_tool(scene: fn()) {
       ("edge.map", "0 pop\n100-199 swap 2000\n1024-2047 forward 7\n"),
       ("twice.map", "1-9 pop\n5 drop\n"),
       ("empty.map", "\n"),
-      ("cr.map", "# Tunnels\r16 pop\r17 swap 18\r"),
+      ("cr.map", "# Tunnels\r16 pop\r17 swap 18\r\n"),
       ("old.map", old_map),
       ("r2.map", r2_map),
     ],

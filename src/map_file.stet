@@ -14,6 +14,7 @@ import ./map_format { has_good_lines, is_valid, meaning_of, rules_in, rules_on }
 import ./sorted_map { SortedMap, Rule, apart_in_pairs, are_apart }
 
 pub type Problem =
+  | incomplete
   | lone_cr
   | bad_label
   | bad_port
@@ -27,6 +28,7 @@ pub data BadLine { line: Int, problem: Problem }
 pub BadLine is Shown {
   fn text(self) -> Text {
     reason = match @problem {
+      :incomplete => "incomplete: a map must end with a line end, LF or CR LF"
       :lone_cr => "a line has to end with LF or CR LF, and not CR alone"
       :bad_label => "expected a label from 0 to {label_count - 1}"
       :bad_port => "expected a port from 0 to {port_count - 1}"
@@ -72,6 +74,7 @@ fn try_parse(file: [u8]) -> LabelMap? {
   claim (result is not none) == is_valid(file)
   claim if result is some(map) { is_permutation(map.rules, rules_in(file)) }
 
+  if not file.ends_with("\n") { return none }
   var builder = Builder(), window = Window(), batch = Batch()
   parse_lines(file, edit window, edit batch) catch _ { return none }
   builder.add_batch(batch)
@@ -97,6 +100,11 @@ data NumberedRule { line: Int, rule: Rule }
 pub fn plain_parse(file: [u8]) -> SortedMap fails BadLine {
   claim succeeds == is_valid(file)
   claim if succeeds { is_permutation(result.rules, rules_in(file)) }
+
+  // This comes first, since a line that was cut short may look like some other mistake.
+  if not file.ends_with("\n") {
+    fail BadLine { line: file.count(byte => byte == '\n') + 1, problem: :incomplete }
+  }
 
   spec lines = file.parts('\n')
   var rules = List<NumberedRule>(), line = 0

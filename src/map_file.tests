@@ -121,7 +121,7 @@ test "a file has every rule that was written or is refused, however its lines en
   }
 
   map = parse(file) catch _ {
-    expect not lines.all(line => line.ending.is_usual)
+    expect lines.is_empty() or not lines.all(line => line.ending.is_usual)
     return
   }
 

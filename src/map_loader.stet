@@ -7,7 +7,7 @@ import ./batches { Batch }
 import ./common_lines { Window }
 import ./label_map { Builder, LabelMap }
 import ./map_file { BadLine }
-import ./map_format { has_good_lines, is_valid, rules_in }
+import ./map_format { has_good_lines, is_complete, is_valid, rules_in }
 
 // Each piece is read with the start of the next, to finish its last line.
 const piece_size = 1 << 17
@@ -68,7 +68,7 @@ fn SpareBatches.take_one(edit self) -> Batch { @batches.pop() else Batch() }
 
 fn SpareBatches.give_back(edit self, take batch: Batch) { @batches.push(batch) }
 
-// Returns none if a label is mapped twice.
+// Returns none if the file is incomplete, or a label is mapped twice.
 fn read_pieces(path: Path) -> LabelMap? {
   // The file is used as it's written, or refused, if nothing changes it meanwhile.
   claim never uses files except [files.read]
@@ -79,14 +79,17 @@ fn read_pieces(path: Path) -> LabelMap? {
   }
 
   file = io.open(path)
-  builder = file.fail_if_changed(() => {
-    starts = piece_starts(file.size())
-    with Spares = SpareBatches() { add_pieces(file, starts) }
+  builder = try file.fail_if_changed(() => {
+    size = file.size()
+    if size == 0 or file.read_exact(size - 1, 1) != "\n".bytes { return none }
+    with Spares = SpareBatches() { some(add_pieces(file, piece_starts(size))) }
   })
 
   prove every contents: List<u8> {
     if io.holds(file.name, contents) {
-      has_good_lines(contents) and is_permutation(builder.rules, rules_in(contents))
+      is_complete(contents)
+        and has_good_lines(contents)
+        and is_permutation(builder.rules, rules_in(contents))
     }
   } by {
     pieces_have_every_line(contents)

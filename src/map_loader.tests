@@ -74,3 +74,16 @@ test "a mistake in a large file is reported with its line" {
   io.save("twice.map", large_file() + "0 drop\n")
   expect read("twice.map") fails BadLine { line: 3001, problem: :mapped_twice(0, 1) }
 }
+
+test "a map that's cut short is read only if the cut is just after a line end" {
+  (start, end) = (each("", large_file()), "1048574 forward 12\r\n\n1048575 pop # x\n")
+  for size in 0..=end.size {
+    file = start + end[..size]
+    io.save("cut.map", file)
+    if file.ends_with("\n") {
+      expect read("cut.map").sorted().rules == plain_parse(file).rules
+    } else {
+      expect read("cut.map") fails BadLine { problem: :incomplete, .. }
+    }
+  }
+}
