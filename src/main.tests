@@ -1,4 +1,5 @@
 // These tests run the real main on a simulated machine.
+import file_details
 import sim
 import server/scenarios { CommandResult, read_file, read_file_bytes, run_command, wait, write_file }
 
@@ -118,12 +119,17 @@ test "a map that's rewritten while it's read is the old one or the new, never a 
   with_tool(() => {
     write_file("large.map", large_map("swap 5"))
     wait(1s)  // Within a tick of the disk's clock, a change wouldn't show (see NOTES.md).
+    written = io.stat("large.map")?.modified else panic("it was just written")
+    (added, keeps_time) = each(("", false), ("", true), ("3 pop\n", true))
     operation = each(1..=20)
     (outcome, rewrite) = sim.pause_at_file_operation(
       operation,
       1m,
       () => run_command("lookup large.map 1 2"),
-      _ => io.open_to_write("large.map").write_at(0, large_map("swap 6")),
+      _ => {
+        io.open_to_write("large.map").write_at(0, large_map("swap 6") + added)
+        if keeps_time { file_details.set_times("large.map", written, written) }  // As `cp -p` may.
+      },
     )
 
     if operation == 20 { expect rewrite is none }  // So no operation was left out.
