@@ -142,7 +142,7 @@ Each pass that `bench` times has to come to the same checksum as the map's own a
 - Which files `compile` and `reroute` will replace.
 - The line and the reason that are given when a file is refused.
 - That the vectors read the common lines themselves, and that the search has one item for each rule. Only the times depend on these.
-- That a large file is read again if its size or time changes while its pieces are read.
+- That a map that's overwritten while it's read is read again, so that it isn't mixed with the new one.
 - The command line, opening the file, the rest of the size report, the streams, the timing, and what `size`, `bench`, `compile` and `reroute` print.
 
 One script looks up every label of the largest map and of its table file with the built program, and reroutes a table of that size. Others run a map with every kind of line, compile to and reroute links, pipes and devices, and run 16 reroutes and a compile at once.

@@ -2,7 +2,9 @@
 part proofs/pieces
 
 import cores
+import file_details
 import io
+import system { FileTime }
 import ./batches { Batch }
 import ./common_lines { Window }
 import ./label_map { Builder, LabelMap }
@@ -13,40 +15,75 @@ import ./map_format { has_good_lines, is_complete, is_valid, rules_in }
 const piece_size = 1 << 17
 const overlap = 4096
 
+// A file that changes during each of this many reads is refused.
+const max_reads = 4
+
 pub fn read(path: Path) -> LabelMap fails io.Error | BadLine {
+  // The map is from one read of that file.
+  claim never uses files except [files.read]
+  claim if succeeds {
+    any read_once(file) returned map { file.name == path.display() and map.rules == result.rules }
+  }
+
+  claim if fails BadLine(_) { read_once failed BadLine(_) }
+
+  file = io.open(path)
+  if file.stat().kind is not :file { return read_once(file) }  // A pipe can only be read once.
+
+  // Stet's own checks won't do. They miss a file whose time is put back, and io.read takes one that
+  // has grown to have been appended to.
+  for _ in 0..max_reads {
+    before = version_of(file)
+    map = read_once(file) catch e {
+      if version_of(file) == before { fail e }
+      continue
+    }
+
+    if version_of(file) == before { return map }
+  }
+
+  fail file.error(:changed)
+}
+
+// A writer can put `modified` back, as `cp -p` does, but not `changed`.
+data Version { size: Int, modified: FileTime, changed: FileTime }
+
+fn version_of(file: io.File) -> Version {
+  found = file_details.metadata_of(file)
+  Version { size: found.size, modified: found.modified, changed: found.changed }
+}
+
+fn read_once(file: io.File) -> LabelMap fails io.Error | BadLine {
   // The map has just the rules that were in the file. If the pieces gave it, that's so as long as
   // nothing changed the file meanwhile.
   claim never uses files except [files.read]
   claim if succeeds {
-    (any io.read(from, _) returned file { from == path and is_map_of(result, file) })
+    (any io.File.read_all(from, _) returned text {
+      from.name == file.name and is_map_of(result, text)
+    })
       or (any read_pieces(from) returned found {
-        from == path and found is some(map) and map.rules == result.rules
+        from.name == file.name and found is some(map) and map.rules == result.rules
       })
         and every contents: List<u8> {
-          if io.holds(path.display(), contents) { is_map_of(result, contents) }
+          if io.holds(file.name, contents) { is_map_of(result, contents) }
         }
   }
 
   // A valid file is never called bad.
   claim if fails BadLine(_) {
-    any io.read(from, _) returned file { from == path and not is_valid(file) }
+    any io.File.read_all(from, _) returned text { from.name == file.name and not is_valid(text) }
   }
 
-  if not is_large_file(path) { return map_file.parse(io.read(path)) }
+  stat = file.stat()
+  if stat.kind is not :file or stat.size <= piece_size { return map_file.parse(file.read_all()) }
 
   // Whatever stopped the pieces, reading the file whole gets past it, or says what's wrong.
-  found: LabelMap? = read_pieces(path) catch _ { none }
-  found else map_file.parse_slowly(io.read(path))
+  found: LabelMap? = read_pieces(file) catch _ { none }
+  found else map_file.parse_slowly(file.read_all())
 }
 
 spec fn is_map_of(map: LabelMap, file: [u8]) -> Bool {
   is_valid(file) and is_permutation(map.rules, rules_in(file))
-}
-
-// This is false for a pipe, which can only be read once.
-fn is_large_file(path: Path) -> Bool {
-  stat = io.stat(path) catch _ { none }
-  stat is some(found) and found.kind is :file and found.size > piece_size
 }
 
 // Batches are made once and used again. If each piece had a new one, it would be freed on another
@@ -69,22 +106,18 @@ fn SpareBatches.take_one(edit self) -> Batch { @batches.pop() else Batch() }
 fn SpareBatches.give_back(edit self, take batch: Batch) { @batches.push(batch) }
 
 // Returns none if the file is incomplete, or a label is mapped twice.
-fn read_pieces(path: Path) -> LabelMap? {
+fn read_pieces(file: io.File) -> LabelMap? {
   // The file is used as it's written, or refused, if nothing changes it meanwhile.
   claim never uses files except [files.read]
   claim every contents: List<u8> {
-    if succeeds and io.holds(path.display(), contents) {
+    if succeeds and io.holds(file.name, contents) {
       if result is some(map) { is_map_of(map, contents) } else { not is_valid(contents) }
     }
   }
 
-  file = io.open(path)
-  builder = try file.fail_if_changed(() => {
-    size = file.size()
-    if size == 0 or file.read_exact(size - 1, 1) != "\n".bytes { return none }
-    with Spares = SpareBatches() { some(add_pieces(file, piece_starts(size))) }
-  })
-
+  size = file.size()
+  if size == 0 or file.read_exact(size - 1, 1) != "\n".bytes { return none }
+  builder = with Spares = SpareBatches() { add_pieces(file, piece_starts(size)) }
   prove every contents: List<u8> {
     if io.holds(file.name, contents) {
       is_complete(contents)

@@ -38,7 +38,7 @@ test "a file of several pieces has the plain reader's rules, whichever core gets
   file = large_file() + "1048575 pop\n"
   io.save("large.map", file)
   simulate(only: [], () => {
-    expect read_pieces("large.map")?.sorted().rules == plain_parse(file).rules
+    expect read_pieces(io.open("large.map"))?.sorted().rules == plain_parse(file).rules
   })
 }
 
@@ -47,7 +47,7 @@ test "a line at the edge of a piece is read once, wherever the edge and the file
   first = "1 pop\n{"#".repeat(piece_size - each(7, 8, 10, 15, 16))}\n2 swap 3\n4 pop\n"
   size = each(piece_size + overlap, 2 * piece_size, 2 * piece_size + 1)
   io.save("edge.map", first + "{"#".repeat(size - first.size - 7)}\n5 pop\n")
-  expect read_pieces("edge.map")?.sorted().rules
+  expect read_pieces(io.open("edge.map"))?.sorted().rules
     == plain_parse("1 pop\n2 swap 3\n4 pop\n5 pop\n").rules
 }
 
@@ -63,7 +63,7 @@ test "a failing disk gives an error or the whole map, and never part of it" {
 test "a line that's too long for the pieces is still read" {
   file = "1{" ".repeat(300_000)}pop\n2 pop\n"
   io.save("long.map", file)
-  expect read_pieces("long.map") fails LineTooLong {}
+  expect read_pieces(io.open("long.map")) fails LineTooLong {}
   expect read("long.map").sorted().rules == plain_parse(file).rules
 }
 
