@@ -1,7 +1,9 @@
 // These tests run the real main on a simulated machine.
 import file_details
 import sim
-import server/scenarios { CommandResult, read_file, read_file_bytes, run_command, wait, write_file }
+import server/scenarios {
+  CommandResult, HostProcess, read_file, read_file_bytes, run_command, wait, write_file,
+}
 
 const old_map = """
   0 pop
@@ -592,5 +594,52 @@ test "a bad port's message gives the range of ports" with scenarios {
   with_tool(() => {
     expect run_command("reroute r.table {each("-1", "1073741824")} 7")
       == refusal("FROM must be 0 to 1073741823 (see --help)")
+  })
+}
+
+// On the simulated machine, a command is writing its hidden file after this long, and has ended
+// after that long.
+const writing_ms = 6
+const ended_ms = 18
+
+// Starts a command, and stops it after that many milliseconds.
+fn start_for(command: Str, ms: Int) -> HostProcess {
+  process = scenarios.start_command(command)
+  wait(1ms * ms)
+  process.signal(:stop)
+  process
+}
+
+// Lets a command run to its end, unless it has to wait for one that's stopped.
+fn resume(process: HostProcess) {
+  process.signal(:cont)
+  _ = process.wait_for_exit(200ms)
+}
+
+fn outcome_of(process: HostProcess) -> CommandResult {
+  exit_code = process.wait_for_exit(1m) else panic("nothing holds it up for that long")
+  CommandResult { exit_code, stdout: process.stdout(), stderr: process.stderr() }
+}
+
+fn hidden_files() -> List<Text> {
+  scenarios.main_host().edit_disk(disk => disk.files.keys()).filter(name => name.starts_with("."))
+}
+
+test "a reroute doesn't undo a compile that began beside another" with scenarios {
+  with_tool(() => {
+    write_file("a.map", "1 forward 1\n")
+    write_file("b.map", "1 forward 1\n3 pop\n")
+    _ = compile_to("a.map", "r.table")
+
+    earlier = start_for("compile a.map r.table", writing_ms)
+    expect not hidden_files().is_empty()
+    compile = start_for("compile b.map r.table", writing_ms)
+    resume(earlier)
+    rerouting = start_for("reroute r.table 1 7", each(0..=ended_ms))
+    resume(compile)
+    resume(rerouting)
+
+    expect outcome_of(compile).exit_code == 0 and outcome_of(rerouting).exit_code == 0
+    expect run_command("lookup --table r.table 3").stdout == "3 pop\n"
   })
 }
