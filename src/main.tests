@@ -643,3 +643,14 @@ test "a reroute doesn't undo a compile that began beside another" with scenarios
     expect run_command("lookup --table r.table 3").stdout == "3 pop\n"
   })
 }
+
+test "the hidden file of a compile that's killed beside another doesn't stay" with scenarios {
+  with_tool(() => {
+    earlier = start_for("compile r2.map r.table", writing_ms)
+    start_for("compile r2.map r.table", writing_ms).signal(:kill)
+    resume(earlier)
+
+    expect run_command(each("compile r2.map r.table", "reroute r.table 1 7")).exit_code == 0
+    expect hidden_files().is_empty()
+  })
+}
