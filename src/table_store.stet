@@ -73,8 +73,8 @@ pub fn save(path: Path, file: [u8], expected: [u8]?) -> Saved fails io.Error | I
 
 // Unlike this, io.save would overwrite a path such as /dev/fd/3 in place.
 fn replace_whole(path: Path, file: [u8], expected: [u8]?) {
-  claim never uses files except [io.save_with, io.update, Snapshot.replace_if_unchanged]
-  claim if expected is not none { io.save_with never called and io.update never called }
+  claim never uses files except [io.update, Snapshot.replace_if_unchanged]
+  claim if expected is not none { io.update never called }
   claim before Snapshot.replace_if_unchanged(snapshot, to, bytes, _) {
     snapshot.bytes == expected and to == path and bytes == file
   }
@@ -83,10 +83,8 @@ fn replace_whole(path: Path, file: [u8], expected: [u8]?) {
     return Snapshot { bytes: copy bytes }.replace_if_unchanged(path, file)
   }
 
-  // It's busy while a reroute writes. An update waits its turn, but has to read the old file.
-  io.save_with(path, add => add(file)) catch io.Error { reason: :busy, .. } {
-    io.update(path, _ => copy file)
-  }
+  // Unlike a save, an update waits its turn.
+  io.update(path, _ => copy file)
 }
 
 fn is_empty_or_table(path: Path) -> Bool {
