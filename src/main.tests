@@ -761,3 +761,41 @@ test "commands act as if they ran in turn when each begins during the one before
     })
   })
 }
+
+// The second command runs just after the first has replaced the table, and has failed to sync.
+fn run_beside_failed_sync(first: Str, second: Str) -> (CommandResult, CommandResult) {
+  write_file("a.map", "1 forward 1\n2 forward 2\n")
+  before = compile_to("a.map", "r.table")
+  scenarios.main_host().edit_disk(disk => { disk.syncs_before_failure = 1 })
+  process = scenarios.start_command(first)
+  while not scenarios.main_host().edit_disk(disk => disk.has_met_fault) { wait(1ms) }
+  process.signal(:stop)
+  expect read_file_bytes("r.table") != before
+  scenarios.main_host().edit_disk(disk => { disk.syncs_before_failure = none })
+
+  other = scenarios.start_command(second)
+  resume(other)
+  resume(process)
+  (outcome_of(process), outcome_of(other))
+}
+
+test "a compile whose table a reroute has built on isn't refused" with scenarios {
+  with_tool(() => {
+    write_file("b.map", "1 forward 1\n3 pop\n")
+    (first, second) = run_beside_failed_sync("compile b.map r.table", "reroute r.table 1 7")
+    expect first.exit_code == 0 and second.exit_code == 0
+    expect run_command("lookup --table r.table 1 3").stdout == "1 forward 7\n3 pop\n"
+  })
+}
+
+test "a reroute whose table another has built on reports its one label" with scenarios {
+  with_tool(() => {
+    to = each(5, 1)
+    (first, second) = run_beside_failed_sync("reroute r.table 1 7", "reroute r.table 2 {to}")
+    for outcome in [first, second] {
+      expect outcome.exit_code == 0 and outcome.stdout.starts_with("rerouted      1 label ")
+    }
+
+    expect run_command("lookup --table r.table 1 2").stdout == "1 forward 7\n2 forward {to}\n"
+  })
+}
