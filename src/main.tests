@@ -799,3 +799,20 @@ test "a reroute whose table another has built on reports its one label" with sce
     expect run_command("lookup --table r.table 1 2").stdout == "1 forward 7\n2 forward {to}\n"
   })
 }
+
+test "a command reports what it did, wherever another comes in and its sync fails" with scenarios {
+  set_time_limit(120s)
+  with_tool(() => {
+    first = each(Job.compile(1, 3), Job.reroute(1, 7))
+    second = each(Job.compile(1, 2), Job.reroute(1, 7), Job.reroute(2, 1), Job.reroute(7, 1))
+    expect_serial([first, second], commands => {
+      early = start_for(commands[0], each(0..=ended_ms))
+      late = scenarios.start_command(commands[1])
+      resume(late)
+      Fate.failed_sync.befall(early)
+      outcomes = [early, late].map(process => outcome_of(process))
+      scenarios.main_host().edit_disk(disk => { disk.failing_syncs = 0 })
+      outcomes
+    })
+  })
+}
