@@ -1,7 +1,7 @@
 # Notes
 
 ## Open questions about the spec
-- **What if another command changes TABLE during a `reroute`?** The ticket doesn't say. Two links may fail together, so neither change is lost: `reroute` starts again from the new table, and a `compile` waits for a `reroute` that's writing. Other programs don't wait, so a file that one puts there in the instant before `reroute`'s rename is lost.
+None.
 
 ## Rules that must always hold
 1. For every label from 0 to 2^20 - 1, the table gives the same action as the sorted map.
@@ -14,8 +14,9 @@
 8. A table file is used exactly as it was written, or refused. No file, however damaged, crashes the program.
 9. TABLE is always the whole old file or the whole new one.
 10. After a reroute, each label that forwarded to FROM forwards to TO, and every other label has the action that it had.
-11. A reroute that's refused changes nothing.
+11. A compile or a reroute that's refused changes nothing.
 12. A map that doesn't end with a line end is never used.
+13. Compiles and reroutes of one table act and report as if they ran one after another, even if some fail or are killed. None loses another's change.
 
 Rules 1 to 5 also hold for a table that's read from a file. So a reroute that makes two pages the same stores them once, and the file shrinks.
 
@@ -35,9 +36,11 @@ Rules 1 to 5 also hold for a table that's read from a file. So a reroute that ma
 - A speedup is shown as `unclear` if the gap between the two times may be noise.
 - An operand of `lookup` that isn't a signed 64-bit integer is a bad argument (exit code 2), and no label is answered.
 - A symbolic link is what it leads to. So `compile` and `reroute` replace a linked table and keep the link, and refuse a link to anything else, or to nothing.
-- If the disk fails just after TABLE was replaced, `compile` or `reroute` writes it once more. If that fails too, it exits with 3: TABLE is the whole new file, but a power cut may bring back the old one. It finds out that TABLE was replaced by reading it back, so if even that fails, it exits with 2. If another command has already replaced TABLE again, `compile` exits with 2, and `reroute` starts again and reports what it finds then, which may be `0 labels`.
+- A `compile` or a `reroute` waits with no limit for another that's writing the same table, and says so after 10 s. A `reroute` then starts again from the new table. Commands that only read, or that write another table, don't wait.
+- Other programs don't wait, so a file that one puts at TABLE in the instant before `reroute`'s rename is lost.
+- If the disk fails just after TABLE was replaced, `compile` or `reroute` writes it once more, with any change that another command has made since, and reports its own work. If that fails too, it exits with 3: its change was made, but a power cut may undo it. If the rename itself reports a disk error, it looks at TABLE to see whether it was replaced, and if even that fails, it exits with 2.
 - `compile` and `reroute` print after they've replaced TABLE. So if the output is lost (exit code 101 or 141), TABLE is the new one.
 - A `reroute` that changes no label only reads TABLE. So it exits with 1 even if TABLE couldn't have been replaced, as with a pipe or a read-only file.
 - `compile` replaces a damaged table file too, so long as it begins with `LBLTABLE`. It looks just before it writes, so it misses a file that another program puts there in between.
-- A `compile` or a `reroute` that's killed may leave a hidden, unfinished file beside TABLE. The next one removes it. A `reroute` is refused if it may not, as when the file is another user's.
+- A `compile` or a `reroute` that's killed may leave a hidden, unfinished file beside TABLE. The next one that writes TABLE removes it. That one is refused if it may not, as when the file is another user's.
 - If both of `diff`'s files are bad, it names the table file.

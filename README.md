@@ -41,7 +41,7 @@ Build it with `stet build -o tmp/labeltable`.
     rerouted      1,281 labels from port 1 to port 7
     table file    14,356 bytes, checksum e152b3cf
 
-Reroutes and compiles of one table can run at once, and act as if they ran one after another. The map isn't changed, so compiling it again undoes a reroute.
+Reroutes and compiles of one table can run at once, and act and report as if they ran one after another, even if some fail or are killed. The map isn't changed, so compiling it again undoes a reroute.
 
 `lookup --table`, `diff` and `reroute` refuse a table file unless it's exactly what `compile` would write for some map, and say what's wrong.
 
@@ -112,7 +112,7 @@ The proofs cover each command's work, from its files' bytes to its answers. Thes
 - Each pass that `bench` times adds up the actions that the map gives the stream's labels.
 - The counts of rules and of mapped labels are right.
 
-A map of over 128 KB is proved to be used as it's written only if nothing changes it while it's read. That proof trusts Stet to give the same result on several cores as on one. Cutting the file into pieces and sharing them out isn't proved never to panic.
+A map is proved to be used as it's written only if nothing changes it while it's read. For one of over 128 KB, the proof trusts Stet to give the same result on several cores as on one. Cutting the file into pieces and sharing them out isn't proved never to panic.
 
 **Table files.** src/table_format.stet says what a router makes of a table file. For every map and every file:
 - **The bytes that `compile` saves give every label just the action that the map gives it.**
@@ -126,9 +126,9 @@ A map of over 128 KB is proved to be used as it's written only if nothing change
 - The count of labels that `reroute` changes is worked out correctly. That it's the number that's printed is only tested.
 
 **Saving and printing.**
-- Only `compile` and `reroute` change a file, and only by Stet's all-at-once saves.
+- Only `compile` and `reroute` change a file. They write a hidden one, and rename it only after it's written and synced. `reroute` renames it only if it has just read back the table that it started from.
 - They exit with 0 only after a save that reported success.
-- If either refuses, it prints nothing on standard output. `reroute` never refuses after a save that reported success. That a failed save leaves TABLE as it was is only tested.
+- If either refuses, it prints nothing on standard output. Neither refuses after a rename that reported success. That TABLE is as it was after any other failure is only tested.
 - A command exits with 0 or 1 only if no failure was reported in writing its output.
 
 ## What's checked as it runs
@@ -138,11 +138,11 @@ Each pass that `bench` times has to come to the same checksum as the map's own a
 - That src/map_format.stet is the format that's described above, and that an action is printed as it's written there.
 - That src/table_format.stet is the layout that's described above.
 - That TABLE is the whole old file or the whole new one after a kill, a power cut, a failed write or two commands at once, and the old one after exit code 2, so long as the disk can still be read.
-- That no change is lost when a reroute runs at the same time as another, or as a compile.
+- That compiles and reroutes of one table take turns, lose no change, report what they did and leave no hidden file that the next doesn't remove. Up to three run at once, with kills and disk errors, and are compared with every order of a plain model.
 - Which files `compile` and `reroute` will replace.
 - The line and the reason that are given when a file is refused.
 - That the vectors read the common lines themselves, and that the search has one item for each rule. Only the times depend on these.
 - That a map that's overwritten while it's read is read again, so that it isn't mixed with the new one.
 - The command line, opening the file, the rest of the size report, the streams, the timing, and what `size`, `bench`, `compile` and `reroute` print.
 
-One script looks up every label of the largest map and of its table file with the built program, and reroutes a table of that size. Others run a map with every kind of line, compile to and reroute links, pipes and devices, and run 16 reroutes and a compile at once.
+One script looks up every label of the largest map and of its table file with the built program, and reroutes a table of that size. Others run a map with every kind of line, cut maps short, overwrite one while it's read, compile to and reroute links, pipes and devices, and run 16 reroutes and a compile at once.

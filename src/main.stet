@@ -16,7 +16,8 @@ import ./report
 import ./sorted_map { Rule, action_in }
 import ./table_file { BadTable }
 import ./table_format { is_rerouted, operation_in }
-import ./table_store { InTheWay, Saved }
+import ./table_store { InTheWay }
+import ./turns { Saved }
 
 // Compiles a map of 20-bit labels into a two-level lookup table.
 type Command =
@@ -118,8 +119,10 @@ fn write_table(map: LabelMap, to: cli.File) -> u8 fails UnusableFile {
 
   claim if succeeds and result == 0 { table_store.save returned :synced }
 
-  // A refusal prints nothing.
-  claim if fails { Console.print never called }
+  // A refusal prints nothing, and never follows a save that was made.
+  claim if fails {
+    Console.print never called and table_store.save never returned _
+  }
 
   compiled = page_table.compile(map)
   file = table_file.encode(compiled)

@@ -278,6 +278,7 @@ test "compile's exit code says which table is there, whichever write fails" with
     outcome = run_command("compile edge.map r.table")
     if passing == 0 { expect outcome.exit_code == 2 }
     if passing == 12 { expect outcome.exit_code == 0 }
+    expect hidden_files().is_empty()
     if outcome.exit_code == 0 {
       expect read_file_bytes("r.table") == wanted and outcome.stderr == ""
     } else {
@@ -519,6 +520,7 @@ test "reroute's exit code says which table is there, whichever write fails" with
     outcome = run_command("reroute r.table 2 7")
     if passing == 0 { expect outcome.exit_code == 2 }
     if passing == 12 { expect outcome.exit_code == 0 }
+    expect hidden_files().is_empty()
     if outcome.exit_code == 0 {
       expect read_file_bytes("r.table") == wanted and outcome.stderr == ""
       expect outcome.stdout.starts_with("rerouted      100 labels")
@@ -598,9 +600,7 @@ test "a bad port's message gives the range of ports" with scenarios {
   })
 }
 
-// On the simulated machine, a command is writing its hidden file after this long, and has ended
-// after that long.
-const writing_ms = 6
+// On the simulated machine, a command that runs alone has ended after this long.
 const ended_ms = 18
 
 // Starts a command, and stops it after that many milliseconds.
@@ -608,6 +608,19 @@ fn start_for(command: Str, ms: Int) -> HostProcess {
   process = scenarios.start_command(command)
   wait(1ms * ms)
   process.signal(:stop)
+  process
+}
+
+// Starts a command, and stops it once it has made a hidden file, or has had time to.
+fn start_writing(command: Str) -> HostProcess {
+  before = hidden_files()
+  process = scenarios.start_command(command)
+  for _ in 0..ended_ms {
+    if hidden_files() == before { wait(1ms) }
+  }
+
+  process.signal(:stop)
+  expect process.exit_code() is none and not hidden_files().is_empty()
   process
 }
 
@@ -632,9 +645,8 @@ test "a reroute doesn't undo a compile that began beside another" with scenarios
     write_file("b.map", "1 forward 1\n3 pop\n")
     _ = compile_to("a.map", "r.table")
 
-    earlier = start_for("compile a.map r.table", writing_ms)
-    expect not hidden_files().is_empty()
-    compile = start_for("compile b.map r.table", writing_ms)
+    earlier = start_writing("compile a.map r.table")
+    compile = start_writing("compile b.map r.table")
     resume(earlier)
     rerouting = start_for("reroute r.table 1 7", each(0..=ended_ms))
     resume(compile)
@@ -647,8 +659,8 @@ test "a reroute doesn't undo a compile that began beside another" with scenarios
 
 test "the hidden file of a compile that's killed beside another doesn't stay" with scenarios {
   with_tool(() => {
-    earlier = start_for("compile r2.map r.table", writing_ms)
-    start_for("compile r2.map r.table", writing_ms).signal(:kill)
+    earlier = start_writing("compile r2.map r.table")
+    start_writing("compile r2.map r.table").signal(:kill)
     resume(earlier)
 
     expect run_command(each("compile r2.map r.table", "reroute r.table 1 7")).exit_code == 0
@@ -751,8 +763,8 @@ test "commands act as if they ran in turn when each begins during the one before
     first = each(Job.compile(1, 3), Job.reroute(2, 1))
     second = each(Job.compile(1, 4), Job.reroute(2, 5))
     expect_serial([first, second, :reroute(1, 7)], commands => {
-      early = start_for(commands[0], writing_ms)
-      middle = start_for(commands[1], writing_ms)
+      early = start_writing(commands[0])
+      middle = start_writing(commands[1])
       each(Fate.all).befall(early)
       late = start_for(commands[2], each(0..=ended_ms))
       resume(middle)
@@ -806,7 +818,9 @@ test "a command reports what it did, wherever another comes in and its sync fail
     first = each(Job.compile(1, 3), Job.reroute(1, 7))
     second = each(Job.compile(1, 2), Job.reroute(1, 7), Job.reroute(2, 1), Job.reroute(7, 1))
     expect_serial([first, second], commands => {
-      early = start_for(commands[0], each(0..=ended_ms))
+      ms = each(0..=ended_ms)
+      early = start_for(commands[0], ms)
+      if ms == ended_ms { expect early.exit_code() == 0 }  // So no moment was left out.
       late = scenarios.start_command(commands[1])
       resume(late)
       Fate.failed_sync.befall(early)
@@ -814,5 +828,44 @@ test "a command reports what it did, wherever another comes in and its sync fail
       scenarios.main_host().edit_disk(disk => { disk.failing_syncs = 0 })
       outcomes
     })
+  })
+}
+
+test "a command waits for one that's writing its table, and says so, but others don't wait"
+    with scenarios {
+  with_tool(() => {
+    _ = compile_to("r2.map", "r.table")
+    file_details.make_symlink("r.table", "table.link")
+    writer = start_writing("reroute r.table 2 8")
+    waiter = scenarios.start_command(each("compile old.map table.link", "reroute r.table 1 7"))
+    expect waiter.wait_for_exit(9s) is none and waiter.stderr() == ""
+    expect waiter.wait_for_exit(2s) is none and waiter.stderr().starts_with("waiting for the lock")
+
+    expect run_command("compile old.map other.table").exit_code == 0
+    expect run_command("lookup --table r.table 70000").stdout == "70000 forward 2\n"
+    expect run_command("reroute r.table 3 4").exit_code == 1
+
+    writer.signal(:kill)
+    expect outcome_of(waiter).exit_code == 0 and hidden_files().is_empty()
+  })
+}
+
+test "a reroute starts again if another program replaces the table while it writes" with scenarios {
+  with_tool(() => {
+    write_file("b.map", "1 forward 1\n3 pop\n")
+    other = compile_to("b.map", "other.table")
+    _ = compile_to("r2.map", "r.table")
+    process = start_writing("reroute r.table 1 7")
+    write_file("r.table", other)
+    resume(process)
+
+    expect outcome_of(process).stdout.starts_with("rerouted      1 label ")
+    expect run_command("lookup --table r.table 1 3").stdout == "1 forward 7\n3 pop\n"
+  })
+}
+
+test "compile makes no file among the devices" with scenarios {
+  with_tool(() => {
+    expect run_command("compile old.map /dev/r.table").exit_code == 2
   })
 }

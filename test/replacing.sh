@@ -20,14 +20,22 @@ mkdir folder
 mkfifo pipe
 ln -s one.map map.link
 ln -s nothing dangling.link
-for path in folder pipe map.link dangling.link /dev/null missing/new.table; do
+for path in folder pipe map.link dangling.link /dev/null missing/new.table missing/ missing/.; do
   expect_refused $path
 done
 
 [ -d folder ]
 [ -p pipe ]
 [ ! -e nothing ]
+[ ! -e missing ]
 [ "$(cat map.link)" = '16 pop' ]
+
+# A new table has the mode of any new file, and one that's replaced keeps its own.
+(umask 002; "$PROGRAM" compile one.map modes.table > out)
+[ "$(stat -c %a modes.table)" = 664 ]
+chmod 640 modes.table
+"$PROGRAM" compile other.map modes.table > out
+[ "$(stat -c %a modes.table)" = 640 ]
 
 # This name could only be written in place.
 expect_refused /dev/fd/3 3<> live.table
