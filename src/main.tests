@@ -141,6 +141,29 @@ test "a map that's rewritten while it's read is the old one or the new, never a 
   })
 }
 
+// A long write sets the file's times as it begins, so a read that falls within it sees no change.
+test "a map isn't read in the middle of a write that began first" with scenarios {
+  with_tool(() => {
+    write_file("live.map", "1 swap 5\n2 swap 5\n")
+    file_details.make_symlink("live.map", "map.link")
+    writer = io.open_to_write("live.map")
+    writer.write_at(0, "1 swap 6\n")
+    process = scenarios.start_command("lookup {each("live.map", "map.link")} 1 2")
+    wait(50ms)
+    writer.write_at(9, "2 swap 6\n")
+
+    if each(true, false) {
+      writer.close()
+      expect process.wait_for_exit(50ms) == 0
+    } else {
+      expect process.wait_for_exit(1s) == 0
+      writer.close()
+    }
+
+    expect process.stdout() == "1 swap 6\n2 swap 6\n"
+  })
+}
+
 test "a bad command line exits with 2" with scenarios {
   with_tool(() => {
     outcome = run_command(each("", "lookup edge.map", "lookup edge.map x", "find edge.map"))
