@@ -24,7 +24,7 @@ Rules 1 to 5 also hold for a table that's read from a file. So a reroute that ma
 - The uniform stream is uniform over the labels that are in the map, and not over all 2^20.
 - The shared pages are the stored pages that two or more top entries point to. The report also says how many top entries point to them.
 - A map file is as README.md defines it. A swap has only a new label, and a forward has only a port.
-- A new map is renamed over the old one. A file that's overwritten in place while it's read is read again, even if its time was put back, and is refused if that happens four times running. But a write that's already under way, or that keeps the size and comes within a tick of the disk's clock, can give a mix of the two maps.
+- A new map is renamed over the old one. A file that's overwritten in place while it's read is read again, even if its time was put back, and is refused if that happens four times running. If a program has the map open to write, each read first waits up to 100 ms for it, where the system can tell: on Linux, for root or the file's owner. A write that was already under way and isn't waited out, or that keeps the size and comes within a tick of the disk's clock, can still give a mix of the two maps.
 - Labels 0 to 15, which MPLS reserves, get no special treatment. They drop unless the map has them.
 - A label that's mapped twice is refused even if both lines give the same action.
 - A label with an explicit `drop` counts as mapped, in the report and in the streams.

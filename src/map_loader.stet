@@ -5,6 +5,7 @@ import cores
 import file_details
 import io
 import system { FileTime }
+import tasks
 import ./batches { Batch }
 import ./common_lines { Window }
 import ./label_map { Builder, LabelMap }
@@ -34,6 +35,7 @@ pub fn read(path: Path) -> LabelMap fails io.Error | BadLine {
   // has grown to have been appended to.
   for _ in 0..max_reads {
     before = version_of(file)
+    wait_for_writer(path)
     map = read_once(file) catch e {
       if version_of(file) == before { fail e }
       continue
@@ -43,6 +45,17 @@ pub fn read(path: Path) -> LabelMap fails io.Error | BadLine {
   }
 
   fail file.error(:changed)
+}
+
+// A long write sets the file's times as it begins, so a read that fell within it would see no
+// change. The wait is short, since a program may keep a finished map open. It's skipped where the
+// system can't tell.
+fn wait_for_writer(path: Path) {
+  deadline = Clock.monotonic() + 100ms
+  while Clock.monotonic() < deadline {
+    has_writer = io.is_open_for_writing(file_details.resolve_link(path)) catch _ { none }
+    if has_writer != true or tasks.sleep(1ms) is not :woke { return }
+  }
 }
 
 // A writer can put `modified` back, as `cp -p` does, but not `changed`.
