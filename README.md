@@ -126,7 +126,7 @@ A map is proved to be used as it's written only if nothing changes it while it's
 - The count of labels that `reroute` changes is worked out correctly. That it's the number that's printed is only tested.
 
 **Saving and printing.**
-- Only `compile` and `reroute` change a file. They write a hidden one, and rename it only after it's written and synced. `reroute` renames it only if it has just read back the table that it started from.
+- Only `compile` and `reroute` change a file. They write a hidden one, and rename it only after it's written and synced. `reroute` renames its new table only if it has just read back the one that it started from. The only other bytes that either writes are those that it has just found in TABLE, as it does after a failed sync.
 - They exit with 0 only after a save that reported success.
 - If either refuses, it prints nothing on standard output. Neither refuses after a rename that reported success. That TABLE is as it was after any other failure is only tested.
 - A command exits with 0 or 1 only if no failure was reported in writing its output.
