@@ -28,6 +28,18 @@ const r2_map = """
 
   """
 
+// Port 252 is the last that fits in a label's one-byte code.
+const ports_map = """
+  0 pop
+  256-511 forward 1
+  512-767 swap 1
+  768-1023 forward 2
+  1024 forward 252
+  1025 forward 253
+  2048-2303 drop
+
+  """
+
 fn with_tool(scene: fn()) {
   scenarios.run(
     main,
@@ -36,9 +48,9 @@ fn with_tool(scene: fn()) {
       ("edge.map", "0 pop\n100-199 swap 2000\n1024-2047 forward 7\n"),
       ("twice.map", "1-9 pop\n5 drop\n"),
       ("empty.map", "\n"),
-      ("cr.map", "# Tunnels\r16 pop\r17 swap 18\r\n"),
       ("old.map", old_map),
       ("r2.map", r2_map),
+      ("ports.map", ports_map),
     ],
     scene,
   )
@@ -56,6 +68,20 @@ const edge_size = """
 test "size reports the table's size and its shared pages" with scenarios {
   with_tool(() => {
     expect run_command("size edge.map") == CommandResult { stdout: "{edge_size}\n" }
+  })
+}
+
+test "a map that gives every label one action needs one page, and none of drops" with scenarios {
+  report = """
+    map           1 rule for 1,048,576 labels
+    top array     4,096 entries, 8,192 bytes
+    stored pages  1, of 256 actions each, 1,024 bytes
+    shared pages  1, used by 4,096 top entries
+    table size    9,216 bytes, 0.2% of a flat table
+    """
+  with_tool(() => {
+    write_file("all.map", "0-1048575 forward 3\n")
+    expect run_command("size all.map") == CommandResult { stdout: "{report}\n" }
   })
 }
 
@@ -82,11 +108,35 @@ test "lookup prints each label's action, and drops one that isn't mapped" with s
   })
 }
 
+test "lookup answers in the order that it's asked, and as often" with scenarios {
+  answers = """
+    1025 forward 253
+    1024 forward 252
+    3 drop
+    767 swap 1
+    768 forward 2
+    2048 drop
+    1048575 drop
+    1025 forward 253
+    """
+  with_tool(() => {
+    expect run_command("lookup ports.map 1025 1024 3 767 768 2048 1048575 1025")
+      == CommandResult { stdout: "{answers}\n" }
+  })
+}
+
 test "lookup rejects a value outside 20 bits, and answers the rest" with scenarios {
   with_tool(() => {
     value = each("-1", "1048576", "4294967296")
     expect run_command("lookup edge.map {value} 0")
       == CommandResult { exit_code: 1, stdout: "{value} rejected: not a 20-bit label\n0 pop\n" }
+  })
+}
+
+test "lookup answers nothing if a value doesn't fit in 64 bits" with scenarios {
+  with_tool(() => {
+    outcome = run_command("lookup ports.map 0 9223372036854775808")
+    expect outcome.exit_code == 2 and outcome.stdout == ""
   })
 }
 
@@ -102,8 +152,17 @@ test "a map that can't be used gives no answers" with scenarios {
   })
 }
 
+test "a label that's mapped twice is refused, even with the same action" with scenarios {
+  with_tool(() => {
+    write_file("twice.map", "5 pop\n# The same again\n5 pop\n")
+    expect run_command("size twice.map")
+      == refusal("twice.map: line 3: label 5 is already mapped on line 1")
+  })
+}
+
 test "a map whose lines end with CR alone isn't taken for one long comment" with scenarios {
   with_tool(() => {
+    write_file("cr.map", each("# Tunnels\r16 pop\r17 swap 18\r\n", "# Tunnels\r16 pop\n"))
     expect run_command("lookup cr.map 16") == CommandResult {
       exit_code: 2,
       stderr: "labeltable: cr.map: line 1: a line has to end with LF or CR LF, and not CR alone\n",
@@ -443,6 +502,10 @@ test "diff refuses a bad table or a bad map, and names the table if both are" wi
       == refusal("twice.map: line 2: label 5 is already mapped on line 1")
     expect run_command("diff old.map {each("edge.map", "r.table")}")
       == refusal("old.map: it isn't a table file, since it doesn't begin with LBLTABLE")
+
+    write_file("r4.table", "LBLTABLE, but damaged")
+    expect run_command("diff r4.table twice.map")
+      == refusal("r4.table: its version is 1969365036, and only version 1 can be read")
   })
 }
 
@@ -490,6 +553,26 @@ test "a reroute that makes two pages equal writes what compile would" with scena
     }
 
     expect read_file_bytes("r.table") == wanted and wanted.size == before.size - 1024
+  })
+}
+
+test "a damaged table can be compiled over, and a reroute reports the smaller file" with scenarios {
+  compiled = """
+    map           7 rules for 1,027 labels
+    top array     4,096 entries, 8,192 bytes
+    stored pages  6, of 256 actions each, 6,144 bytes
+    shared pages  1, used by 4,091 top entries
+    table size    14,336 bytes, 0.3% of a flat table
+    table file    14,356 bytes, checksum f873420d
+    """
+  moved = """
+    rerouted      256 labels from port 2 to port 1
+    table file    13,332 bytes, checksum 57b4f87d
+    """
+  with_tool(() => {
+    write_file("r4.table", "LBLTABLE, but damaged")
+    expect run_command("compile ports.map r4.table") == CommandResult { stdout: "{compiled}\n" }
+    expect run_command("reroute r4.table 2 1") == CommandResult { stdout: "{moved}\n" }
   })
 }
 
