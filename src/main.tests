@@ -5,55 +5,9 @@ import tasks
 import server/scenarios {
   CommandResult, HostProcess, read_file, read_file_bytes, run_command, wait, write_file,
 }
-
-const old_map = """
-  0 pop
-  16001 swap 17001
-  16002 swap 17002
-  65536-66559 forward 1
-  66560-66815 forward 2
-  600000-600255 drop
-  1048575 forward 1073741823
-
-  """
-
-const r2_map = """
-  0 pop
-  16001 swap 1
-  16002 forward 1
-  16003 forward 10
-  65536-66815 forward 1
-  70000-70099 forward 2
-  1048575 forward 1073741823
-
-  """
-
-// Port 252 is the last that fits in a label's one-byte code.
-const ports_map = """
-  0 pop
-  256-511 forward 1
-  512-767 swap 1
-  768-1023 forward 2
-  1024 forward 252
-  1025 forward 253
-  2048-2303 drop
-
-  """
-
-fn with_tool(scene: fn()) {
-  scenarios.run(
-    main,
-    autostart: false,
-    files: [
-      ("edge.map", "0 pop\n100-199 swap 2000\n1024-2047 forward 7\n"),
-      ("twice.map", "1-9 pop\n5 drop\n"),
-      ("empty.map", "\n"),
-      ("old.map", old_map),
-      ("r2.map", r2_map),
-      ("ports.map", ports_map),
-    ],
-    scene,
-  )
+import ./machine {
+  compile_to, ended_ms, hidden_files, old_map, outcome_of, r2_map, resume, start_for, start_writing,
+  with_tool,
 }
 
 // The pages are the first one, one of drops, and one that forwards, which four entries point to.
@@ -232,11 +186,6 @@ test "a bad command line exits with 2" with scenarios {
 
 fn refusal(message: Str) -> CommandResult {
   CommandResult { exit_code: 2, stderr: "labeltable: {message}\n" }
-}
-
-fn compile_to(map: Str, path: Str) -> List<u8> {
-  expect run_command("compile {map} {path}").exit_code == 0
-  read_file_bytes(path) else panic("compile wrote it")
 }
 
 test "compile writes the table, and reports its size and its checksum" with scenarios {
@@ -704,45 +653,6 @@ test "a bad port's message gives the range of ports" with scenarios {
     expect run_command("reroute r.table {each("-1", "1073741824")} 7")
       == refusal("FROM must be 0 to 1073741823 (see --help)")
   })
-}
-
-// On the simulated machine, a command that runs alone has ended after this long.
-const ended_ms = 18
-
-// Starts a command, and stops it after that many milliseconds.
-fn start_for(command: Str, ms: Int) -> HostProcess {
-  process = scenarios.start_command(command)
-  wait(1ms * ms)
-  process.signal(:stop)
-  process
-}
-
-// Starts a command, and stops it once it has made a hidden file, or has had time to.
-fn start_writing(command: Str) -> HostProcess {
-  before = hidden_files()
-  process = scenarios.start_command(command)
-  for _ in 0..ended_ms {
-    if hidden_files() == before { wait(1ms) }
-  }
-
-  process.signal(:stop)
-  expect process.exit_code() is none and not hidden_files().is_empty()
-  process
-}
-
-// Lets a command run to its end, unless it has to wait for one that's stopped.
-fn resume(process: HostProcess) {
-  process.signal(:cont)
-  _ = process.wait_for_exit(200ms)
-}
-
-fn outcome_of(process: HostProcess) -> CommandResult {
-  exit_code = process.wait_for_exit(1m) else panic("nothing holds it up for that long")
-  CommandResult { exit_code, stdout: process.stdout(), stderr: process.stderr() }
-}
-
-fn hidden_files() -> List<Text> {
-  scenarios.main_host().edit_disk(disk => disk.files.keys()).filter(name => name.starts_with("."))
 }
 
 test "a reroute doesn't undo a compile that began beside another" with scenarios {
