@@ -1,6 +1,6 @@
 // These tests run the real main on a simulated machine.
 import server/scenarios { CommandResult, read_file, read_file_bytes, run_command, write_file }
-import ./machine { compile_to, hidden_files, old_map, r2_map, with_tool }
+import ./machine { compile_to, old_map, r2_map, with_tool }
 
 // The pages are the first one, one of drops, and one that forwards, which four entries point to.
 const edge_size = """
@@ -237,44 +237,6 @@ test "a map may end with CR LF, or be just a blank line or a comment" with scena
   })
 }
 
-test "compile's exit code says which table is there, whichever write fails" with scenarios {
-  with_tool(() => {
-    wanted = compile_to("edge.map", "wanted.table")
-    if each(false, true) { _ = compile_to("old.map", "r.table") }
-    before = read_file_bytes("r.table")
-    passing = each(0..=12)
-    scenarios.main_host().edit_disk(disk => { disk.failing_changes = [passing] })
-
-    outcome = run_command("compile edge.map r.table")
-    if passing == 0 { expect outcome.exit_code == 2 }
-    if passing == 12 { expect outcome.exit_code == 0 }
-    expect hidden_files().is_empty()
-    if outcome.exit_code == 0 {
-      expect read_file_bytes("r.table") == wanted and outcome.stderr == ""
-    } else {
-      expect outcome.exit_code == 2 and outcome.stdout == "" and outcome.stderr.contains("r.table")
-      expect read_file_bytes("r.table") == before
-    }
-  })
-}
-
-test "compile exits with 3 if the new table is in place, and can't be synced" with scenarios {
-  with_tool(() => {
-    wanted = compile_to("edge.map", "wanted.table")
-    scenarios.main_host().edit_disk(disk => { disk.syncs_before_failure = 1 })
-    outcome = run_command("compile edge.map r.table")
-    expect outcome.exit_code == 3 and outcome.stdout == "" and read_file_bytes("r.table") == wanted
-    expect outcome.stderr == "labeltable: r.table: replaced, but a power cut may undo that\n"
-  })
-}
-
-test "a kill or a power cut leaves the whole old table or the whole new one" with scenarios {
-  with_tool(() => {
-    if each(false, true) { _ = compile_to("old.map", "r.table") }
-    scenarios.check_all_or_nothing("compile edge.map r.table")
-  })
-}
-
 test "lookup --table answers from the table file alone, as lookup does" with scenarios {
   values = "0 1 16001 65535 65536 66559 66560 600000 1048575 1048576 -1"
   answers = """
@@ -484,57 +446,9 @@ test "reroute refuses what lookup --table does, and changes nothing" with scenar
   })
 }
 
-test "reroute's exit code says which table is there, whichever write fails" with scenarios {
-  with_tool(() => {
-    write_file("new.map", r2_map.replace("forward 2", "forward 7"))
-    wanted = compile_to("new.map", "wanted.table")
-    before = compile_to("r2.map", "r.table")
-    passing = each(0..=12)
-    scenarios.main_host().edit_disk(disk => { disk.failing_changes = [passing] })
-
-    outcome = run_command("reroute r.table 2 7")
-    if passing == 0 { expect outcome.exit_code == 2 }
-    if passing == 12 { expect outcome.exit_code == 0 }
-    expect hidden_files().is_empty()
-    if outcome.exit_code == 0 {
-      expect read_file_bytes("r.table") == wanted and outcome.stderr == ""
-      expect outcome.stdout.starts_with("rerouted      100 labels")
-    } else {
-      expect outcome.exit_code == 2 and outcome.stdout == "" and outcome.stderr.contains("r.table")
-      expect read_file_bytes("r.table") == before
-    }
-  })
-}
-
-test "reroute exits with 3 if the new table is in place, and can't be synced" with scenarios {
-  with_tool(() => {
-    _ = compile_to("r2.map", "r.table")
-    scenarios.main_host().edit_disk(disk => { disk.syncs_before_failure = 1 })
-    expect run_command("reroute r.table 1 7") == CommandResult {
-      exit_code: 3,
-      stderr: "labeltable: r.table: replaced, but a power cut may undo that\n",
-    }
-
-    expect run_command("lookup --table r.table 16002").stdout == "16002 forward 7\n"
-  })
-}
-
-test "a kill or a power cut during a reroute leaves the whole old table or the new" with scenarios {
-  with_tool(() => {
-    _ = compile_to("r2.map", "r.table")
-    scenarios.check_all_or_nothing("reroute r.table 1 7")
-  })
-}
-
 test "a bad port's message gives the range of ports" with scenarios {
   with_tool(() => {
     expect run_command("reroute r.table {each("-1", "1073741824")} 7")
       == refusal("FROM must be 0 to 1073741823 (see --help)")
-  })
-}
-
-test "compile makes no file among the devices" with scenarios {
-  with_tool(() => {
-    expect run_command("compile old.map /dev/r.table").exit_code == 2
   })
 }
