@@ -1,4 +1,5 @@
-// These tests run the real main on a simulated machine.
+// What each command answers when it runs alone on a good disk. The other tests of whole commands
+// are in disk_failures.tests, races.tests and serial_order.tests.
 import server/scenarios { CommandResult, read_file, read_file_bytes, run_command, write_file }
 import ./machine { compile_to, old_map, r2_map, with_tool }
 
@@ -10,6 +11,103 @@ const edge_size = """
   shared pages  2, used by 4,095 top entries
   table size    11,264 bytes, 0.3% of a flat table
   """
+
+fn refusal(message: Str) -> CommandResult {
+  CommandResult { exit_code: 2, stderr: "labeltable: {message}\n" }
+}
+
+fn incomplete(map: Str, line: Int) -> CommandResult {
+  refusal("{map}: line {line}: incomplete: a map must end with a line end, LF or CR LF")
+}
+
+fn rerouted(exit_code: Int, moved: Str, checksum: Str) -> CommandResult {
+  stdout = "rerouted      {moved}\ntable file    14,356 bytes, checksum {checksum}\n"
+  CommandResult { exit_code, stdout }
+}
+
+// Any command.
+
+test "a bad command line exits with 2" with scenarios {
+  with_tool(() => {
+    outcome = run_command(each("", "lookup edge.map", "lookup edge.map x", "find edge.map"))
+    expect outcome.exit_code == 2 and outcome.stdout == ""
+  })
+}
+
+test "a map that can't be used gives no answers" with scenarios {
+  with_tool(() => {
+    expect run_command("lookup twice.map 1")
+      == refusal("twice.map: line 2: label 5 is already mapped on line 1")
+    expect run_command("lookup no.map 1") == refusal("no.map: no such file or folder")
+  })
+}
+
+test "a label that's mapped twice is refused, even with the same action" with scenarios {
+  with_tool(() => {
+    write_file("twice.map", "5 pop\n# The same again\n5 pop\n")
+    expect run_command("size twice.map")
+      == refusal("twice.map: line 3: label 5 is already mapped on line 1")
+  })
+}
+
+test "a map whose lines end with CR alone isn't taken for one long comment" with scenarios {
+  with_tool(() => {
+    write_file("cr.map", each("# Tunnels\r16 pop\r17 swap 18\r\n", "# Tunnels\r16 pop\n"))
+    expect run_command("lookup cr.map 16")
+      == refusal("cr.map: line 1: a line has to end with LF or CR LF, and not CR alone")
+  })
+}
+
+test "a map that stops short of a line end is refused, and the table stays" with scenarios {
+  report = """
+    map           3 rules for 3 labels
+    top array     4,096 entries, 8,192 bytes
+    stored pages  2, of 256 actions each, 2,048 bytes
+    shared pages  1, used by 4,095 top entries
+    table size    10,240 bytes, 0.2% of a flat table
+    table file    10,260 bytes, checksum 84282c4c
+    """
+  with_tool(() => {
+    write_file("whole.map", "1 pop\n2 forward 12\n3 pop\n")
+    expect run_command("compile whole.map r3.table") == CommandResult { stdout: "{report}\n" }
+    before = read_file_bytes("r3.table")
+
+    (text, line) = each(
+      ("1 pop\n2 forward 1", 2),
+      ("1 pop\n2 forw", 2),
+      ("", 1),
+      ("1 pop\n# Core li", 2),
+      ("1 pop\r\n2 forward 12\r", 2),
+    )
+    write_file("cut.map", text)
+    commands = [
+      "compile cut.map r3.table",
+      "diff r3.table cut.map",
+      "lookup cut.map 2",
+      "size cut.map",
+      "bench cut.map",
+    ]
+    for command in commands { expect run_command(command) == incomplete("cut.map", line) }
+    expect read_file_bytes("r3.table") == before
+  })
+}
+
+test "a map may end with CR LF, or be just a blank line or a comment" with scenarios {
+  with_tool(() => {
+    write_file("whole.map", "1 pop\n2 forward 12\n3 pop\n")
+    _ = compile_to("whole.map", "r3.table")
+
+    write_file("crlf.map", "1 pop\r\n2 forward 12\r\n")
+    expect run_command("diff r3.table crlf.map")
+      == CommandResult { exit_code: 1, stdout: "3 pop -> drop\n" }
+
+    write_file("blank.map", each("\n", "\r\n", "# Nothing yet\n"))
+    runs = "1 pop -> drop\n2 forward 12 -> drop\n3 pop -> drop\n"
+    expect run_command("diff r3.table blank.map") == CommandResult { exit_code: 1, stdout: runs }
+  })
+}
+
+// `size` and `bench`.
 
 test "size reports the table's size and its shared pages" with scenarios {
   with_tool(() => {
@@ -45,6 +143,8 @@ test "bench reports the size, and then each stream" with scenarios {
       == CommandResult { stdout: "{edge_size}\n\n{speeds}\n" }
   })
 }
+
+// `lookup`.
 
 test "lookup prints each label's action, and drops one that isn't mapped" with scenarios {
   with_tool(() => {
@@ -86,46 +186,48 @@ test "lookup answers nothing if a value doesn't fit in 64 bits" with scenarios {
   })
 }
 
-test "a map that can't be used gives no answers" with scenarios {
+test "lookup --table answers from the table file alone, as lookup does" with scenarios {
+  values = "0 1 16001 65535 65536 66559 66560 600000 1048575 1048576 -1"
+  answers = """
+    0 pop
+    1 drop
+    16001 swap 17001
+    65535 drop
+    65536 forward 1
+    66559 forward 1
+    66560 forward 2
+    600000 drop
+    1048575 forward 1073741823
+    1048576 rejected: not a 20-bit label
+    -1 rejected: not a 20-bit label
+    """
   with_tool(() => {
-    expect run_command("lookup twice.map 1") == CommandResult {
-      exit_code: 2,
-      stderr: "labeltable: twice.map: line 2: label 5 is already mapped on line 1\n",
-    }
-
-    expect run_command("lookup no.map 1")
-      == CommandResult { exit_code: 2, stderr: "labeltable: no.map: no such file or folder\n" }
+    _ = compile_to("old.map", "r.table")
+    scenarios.remove_file("old.map")
+    expect run_command("lookup --table r.table {values}")
+      == CommandResult { exit_code: 1, stdout: "{answers}\n" }
+    expect run_command("lookup --table r.table 0") == CommandResult { stdout: "0 pop\n" }
   })
 }
 
-test "a label that's mapped twice is refused, even with the same action" with scenarios {
+test "a table file that can't be used gives no answers" with scenarios {
   with_tool(() => {
-    write_file("twice.map", "5 pop\n# The same again\n5 pop\n")
-    expect run_command("size twice.map")
-      == refusal("twice.map: line 3: label 5 is already mapped on line 1")
+    write_file("cut.table", "LBLTABLE")
+    expect run_command("lookup --table cut.table 5")
+      == refusal("cut.table: its length is wrong: it ends inside its header")
+    expect run_command("lookup --table old.map 5")
+      == refusal("old.map: it isn't a table file, since it doesn't begin with LBLTABLE")
+    expect run_command("lookup --table no.table 5") == refusal("no.table: no such file or folder")
+
+    var damaged = compile_to("old.map", "r.table")
+    damaged[8208] = 0
+    write_file("r.table", damaged)
+    expect run_command("lookup --table r.table 5")
+      == refusal("r.table: its checksum doesn't match its contents")
   })
 }
 
-test "a map whose lines end with CR alone isn't taken for one long comment" with scenarios {
-  with_tool(() => {
-    write_file("cr.map", each("# Tunnels\r16 pop\r17 swap 18\r\n", "# Tunnels\r16 pop\n"))
-    expect run_command("lookup cr.map 16") == CommandResult {
-      exit_code: 2,
-      stderr: "labeltable: cr.map: line 1: a line has to end with LF or CR LF, and not CR alone\n",
-    }
-  })
-}
-
-test "a bad command line exits with 2" with scenarios {
-  with_tool(() => {
-    outcome = run_command(each("", "lookup edge.map", "lookup edge.map x", "find edge.map"))
-    expect outcome.exit_code == 2 and outcome.stdout == ""
-  })
-}
-
-fn refusal(message: Str) -> CommandResult {
-  CommandResult { exit_code: 2, stderr: "labeltable: {message}\n" }
-}
+// `compile`.
 
 test "compile writes the table, and reports its size and its checksum" with scenarios {
   report = """
@@ -184,99 +286,7 @@ test "a map that's refused leaves the table as it was, or absent" with scenarios
   })
 }
 
-fn incomplete(map: Str, line: Int) -> CommandResult {
-  refusal("{map}: line {line}: incomplete: a map must end with a line end, LF or CR LF")
-}
-
-test "a map that stops short of a line end is refused, and the table stays" with scenarios {
-  report = """
-    map           3 rules for 3 labels
-    top array     4,096 entries, 8,192 bytes
-    stored pages  2, of 256 actions each, 2,048 bytes
-    shared pages  1, used by 4,095 top entries
-    table size    10,240 bytes, 0.2% of a flat table
-    table file    10,260 bytes, checksum 84282c4c
-    """
-  with_tool(() => {
-    write_file("whole.map", "1 pop\n2 forward 12\n3 pop\n")
-    expect run_command("compile whole.map r3.table") == CommandResult { stdout: "{report}\n" }
-    before = read_file_bytes("r3.table")
-
-    (text, line) = each(
-      ("1 pop\n2 forward 1", 2),
-      ("1 pop\n2 forw", 2),
-      ("", 1),
-      ("1 pop\n# Core li", 2),
-      ("1 pop\r\n2 forward 12\r", 2),
-    )
-    write_file("cut.map", text)
-    commands = [
-      "compile cut.map r3.table",
-      "diff r3.table cut.map",
-      "lookup cut.map 2",
-      "size cut.map",
-      "bench cut.map",
-    ]
-    for command in commands { expect run_command(command) == incomplete("cut.map", line) }
-    expect read_file_bytes("r3.table") == before
-  })
-}
-
-test "a map may end with CR LF, or be just a blank line or a comment" with scenarios {
-  with_tool(() => {
-    write_file("whole.map", "1 pop\n2 forward 12\n3 pop\n")
-    _ = compile_to("whole.map", "r3.table")
-
-    write_file("crlf.map", "1 pop\r\n2 forward 12\r\n")
-    expect run_command("diff r3.table crlf.map")
-      == CommandResult { exit_code: 1, stdout: "3 pop -> drop\n" }
-
-    write_file("blank.map", each("\n", "\r\n", "# Nothing yet\n"))
-    runs = "1 pop -> drop\n2 forward 12 -> drop\n3 pop -> drop\n"
-    expect run_command("diff r3.table blank.map") == CommandResult { exit_code: 1, stdout: runs }
-  })
-}
-
-test "lookup --table answers from the table file alone, as lookup does" with scenarios {
-  values = "0 1 16001 65535 65536 66559 66560 600000 1048575 1048576 -1"
-  answers = """
-    0 pop
-    1 drop
-    16001 swap 17001
-    65535 drop
-    65536 forward 1
-    66559 forward 1
-    66560 forward 2
-    600000 drop
-    1048575 forward 1073741823
-    1048576 rejected: not a 20-bit label
-    -1 rejected: not a 20-bit label
-    """
-  with_tool(() => {
-    _ = compile_to("old.map", "r.table")
-    scenarios.remove_file("old.map")
-    expect run_command("lookup --table r.table {values}")
-      == CommandResult { exit_code: 1, stdout: "{answers}\n" }
-    expect run_command("lookup --table r.table 0") == CommandResult { stdout: "0 pop\n" }
-  })
-}
-
-test "a table file that can't be used gives no answers" with scenarios {
-  with_tool(() => {
-    write_file("cut.table", "LBLTABLE")
-    expect run_command("lookup --table cut.table 5")
-      == refusal("cut.table: its length is wrong: it ends inside its header")
-    expect run_command("lookup --table old.map 5")
-      == refusal("old.map: it isn't a table file, since it doesn't begin with LBLTABLE")
-    expect run_command("lookup --table no.table 5") == refusal("no.table: no such file or folder")
-
-    var damaged = compile_to("old.map", "r.table")
-    damaged[8208] = 0
-    write_file("r.table", damaged)
-    expect run_command("lookup --table r.table 5")
-      == refusal("r.table: its checksum doesn't match its contents")
-  })
-}
+// `diff`.
 
 test "diff lists each run of labels that the map would change" with scenarios {
   new_map = """
@@ -340,10 +350,7 @@ test "diff refuses a bad table or a bad map, and names the table if both are" wi
   })
 }
 
-fn rerouted(exit_code: Int, moved: Str, checksum: Str) -> CommandResult {
-  stdout = "rerouted      {moved}\ntable file    14,356 bytes, checksum {checksum}\n"
-  CommandResult { exit_code, stdout }
-}
+// `reroute`.
 
 test "reroute moves a port's labels, and reports how many and the file as it now is"
     with scenarios {
@@ -429,6 +436,13 @@ test "reroute refuses a bad port, and changes nothing" with scenarios {
   })
 }
 
+test "a bad port's message gives the range of ports" with scenarios {
+  with_tool(() => {
+    expect run_command("reroute r.table {each("-1", "1073741824")} 7")
+      == refusal("FROM must be 0 to 1073741823 (see --help)")
+  })
+}
+
 test "reroute refuses what lookup --table does, and changes nothing" with scenarios {
   with_tool(() => {
     var damaged = compile_to("r2.map", "damaged.table")
@@ -443,12 +457,5 @@ test "reroute refuses what lookup --table does, and changes nothing" with scenar
     expect outcome.exit_code == 2 and outcome.stdout == "" and outcome.stderr.contains(path)
     expect outcome == run_command("lookup --table {path} 0")
     expect read_file_bytes(path) == before
-  })
-}
-
-test "a bad port's message gives the range of ports" with scenarios {
-  with_tool(() => {
-    expect run_command("reroute r.table {each("-1", "1073741824")} 7")
-      == refusal("FROM must be 0 to 1073741823 (see --help)")
   })
 }
