@@ -1,6 +1,7 @@
 #!/bin/sh
 # Gives the built program, $PROGRAM, maps that were cut short, from pipes and from a large file.
 set -eu
+. "$(dirname "$0")/helpers.sh"
 
 seq -f '%g forward 12' 100000 499999 > whole.map
 cat whole.map | "$PROGRAM" compile /dev/stdin live.table > out
@@ -8,17 +9,14 @@ cat whole.map | "$PROGRAM" compile /dev/stdin live.table > out
 cp live.table whole.table
 
 expect_incomplete() {
-  code=0
-  "$PROGRAM" compile "$1" live.table > out 2> errors || code=$?
-  [ $code = 2 ] || { echo "compiling $size bytes from $1 exited with $code"; exit 1; }
-  [ ! -s out ]
+  expect_refusal compile "$1" live.table
   grep -q "$1: .*incomplete" errors
   cmp live.table whole.table
 }
 
 # Each line has 18 bytes, so all but the first of these stop after `forward 1`.
 for size in 0 16 3600016; do
-  head -c $size whole.map > cut.map
-  expect_incomplete cut.map
-  cat cut.map | expect_incomplete /dev/stdin
+  head -c $size whole.map > cut_$size.map
+  expect_incomplete cut_$size.map
+  cat cut_$size.map | expect_incomplete /dev/stdin
 done

@@ -2,6 +2,7 @@
 # Runs the largest map through the built program, $PROGRAM. It has a rule for every label, out of
 # order, and no two of its pages are alike.
 set -eu
+. "$(dirname "$0")/helpers.sh"
 
 labels=1048576
 
@@ -26,9 +27,7 @@ for first in $(seq 0 $batch $((labels - 1))); do
 done > answers
 sort -n full.map | cmp - answers
 
-code=0
-"$PROGRAM" lookup full.map $labels > out || code=$?
-[ $code = 1 ]
+expect_exit 1 lookup full.map $labels
 echo "$labels rejected: not a 20-bit label" | diff - out
 
 # The same goes for its table file, whose checksum is the one that gzip works out.
@@ -42,18 +41,13 @@ seq 0 $((labels - 1)) | xargs -n $batch "$PROGRAM" lookup --table full.table | c
 "$PROGRAM" diff full.table full.map > out
 [ ! -s out ]
 echo > empty.map
-code=0
-"$PROGRAM" diff full.table empty.map > out || code=$?
-[ $code = 1 ]
+expect_exit 1 diff full.table empty.map
 sed 's/$/ -> drop/' answers | cmp out -
 
 # A file that's any longer is refused, without being read to its end.
 echo >> full.table
 for table in full.table /dev/zero; do
-  code=0
-  "$PROGRAM" lookup --table $table 0 > out 2> errors || code=$?
-  [ $code = 2 ]
-  [ ! -s out ]
+  expect_refusal lookup --table $table 0
   grep -q "$table: its length is wrong" errors
 done
 

@@ -1,14 +1,13 @@
 #!/bin/sh
 # Runs the built program, $PROGRAM, with an output that can't be written, and with a slow reader.
 set -eu
+. "$(dirname "$0")/helpers.sh"
 
 echo '16 pop' > one.map
 echo > empty.map
 
 expect_lost() {
-  code=0
-  "$PROGRAM" "$@" > /dev/full 2> errors || code=$?
-  [ $code = 101 ] || { echo "$1 exited with $code, though its output was lost"; exit 1; }
+  expect_exit_printing 101 "$@" > /dev/full
   [ "$(wc -l < errors)" = 1 ]
 }
 
@@ -29,9 +28,8 @@ expect_lost reroute port.table 1 2
 
 # These answers are more than a pipe holds. Waiting for the reader loses none of them.
 {
-  code=0
-  "$PROGRAM" lookup one.map 1048576 $(seq 30000) || code=$?
-  echo "exit $code"
+  expect_exit_printing 1 lookup one.map 1048576 $(seq 30000)
+  echo passed  # A failure inside a pipeline wouldn't end the script.
 } | { sleep 3; cat; } > out
 [ "$(wc -l < out)" = 30002 ]
-[ "$(tail -n 1 out)" = "exit 1" ]
+[ "$(tail -n 1 out)" = passed ]

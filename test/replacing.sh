@@ -1,6 +1,7 @@
 #!/bin/sh
 # Has the built program, $PROGRAM, compile to and reroute what isn't a plain file of its own.
 set -eu
+. "$(dirname "$0")/helpers.sh"
 
 echo '16 pop' > one.map
 echo '17 pop' > other.map
@@ -8,20 +9,13 @@ echo '17 pop' > other.map
 "$PROGRAM" compile other.map other.table > out
 cp one.table live.table
 
-expect_refused() {
-  code=0
-  "$PROGRAM" compile other.map "$1" > out 2> errors || code=$?
-  [ $code = 2 ] || { echo "compiling to $1 exited with $code"; exit 1; }
-  [ ! -s out ]
-  grep -qF "$1" errors
-}
-
 mkdir folder
 mkfifo pipe
 ln -s one.map map.link
 ln -s nothing dangling.link
 for path in folder pipe map.link dangling.link /dev/null missing/new.table missing/ missing/.; do
-  expect_refused $path
+  expect_refusal compile other.map $path
+  grep -qF $path errors
 done
 
 [ -d folder ]
@@ -38,7 +32,8 @@ chmod 640 modes.table
 [ "$(stat -c %a modes.table)" = 640 ]
 
 # This name could only be written in place.
-expect_refused /dev/fd/3 3<> live.table
+expect_refusal compile other.map /dev/fd/3 3<> live.table
+grep -qF /dev/fd/3 errors
 cmp live.table one.table
 
 # A link stays a link, and a router that has the old table open still reads all of that one.
@@ -56,31 +51,22 @@ echo '16 forward 2' > moved.map
 "$PROGRAM" compile moved.map moved.table > out
 cp port.table live.table
 
-expect_reroute() {
-  wanted=$1
-  shift
-  code=0
-  "$PROGRAM" reroute "$@" > out 2> errors || code=$?
-  [ $code = "$wanted" ] || { echo "rerouting $1 exited with $code"; exit 1; }
-  [ $code != 2 ] || [ ! -s out ]
-}
-
 for path in folder map.link dangling.link /dev/null /dev/zero /dev/fd/3; do
-  expect_reroute 2 $path 1 2 3<> live.table
+  expect_refusal reroute $path 1 2 3<> live.table
 done
 
-cat port.table | expect_reroute 2 /dev/stdin 1 2
+cat port.table | expect_refusal reroute /dev/stdin 1 2
 [ ! -e nothing ]
 cmp live.table port.table
 
 # With no label to change, it isn't even replaced by the same bytes.
 before=$(stat -c '%i %y' live.table)
-expect_reroute 1 live.table 1 1
-expect_reroute 1 live.table 3 1
+expect_exit 1 reroute live.table 1 1
+expect_exit 1 reroute live.table 3 1
 [ "$(stat -c '%i %y' live.table)" = "$before" ]
 
 exec 3< live.table
-expect_reroute 0 table.link 1 2
+expect_exit 0 reroute table.link 1 2
 [ -L table.link ]
 cmp live.table moved.table
 cmp port.table - <&3
@@ -88,5 +74,5 @@ cmp port.table - <&3
 # A port isn't taken for the folder of that name, which a link then couldn't lead out of.
 mkdir 2
 ln -s ../live.table 2/table.link
-expect_reroute 0 2/table.link 2 1
+expect_exit 0 reroute 2/table.link 2 1
 cmp live.table port.table
