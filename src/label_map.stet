@@ -30,6 +30,20 @@ pub type LabelMap {
   claim marks(@codes, @rules) and gives(@codes, @longs, @rules) and are_from(@ranges, @rules)
   claim @rule_count == @rules.size and @mapped_count == @rules.sum(rule => rule.size())
 
+pub fn LabelMap.from_sorted(sorted: SortedMap) -> LabelMap {
+  claim result.rules == sorted.rules
+  claim never panics
+
+  var builder = Builder()
+  for at, rule in sorted.rules {
+    invariant builder.rules == sorted.rules[..at]
+
+    builder.add(rule)
+  }
+
+  builder.finish() else panic("a sorted map's rules don't overlap")
+}
+
 pub fn LabelMap.has(self, label: Label) -> Bool {
   claim result == any rule in @rules { rule.covers(label) }
 

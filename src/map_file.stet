@@ -4,6 +4,9 @@
 //     100-199     swap 2000   # A comment runs to the end of its line.
 //     300         forward 7
 //     400         drop
+//
+// There are two readers. `fast_parse` only says whether a file is good, and `plain_parse` says
+// what's wrong with it. `parse` uses both.
 must only panic explicitly
 
 import ./actions { Action, Label, Port, label_count, port_count }
@@ -50,27 +53,11 @@ pub fn parse(file: [u8]) -> LabelMap fails BadLine {
   claim never panics
   claim terminates
 
-  try_parse(file) else parse_slowly(file)
+  fast_parse(file) else LabelMap.from_sorted(plain_parse(file))
 }
 
-pub fn parse_slowly(file: [u8]) -> LabelMap fails BadLine {
-  claim succeeds == is_valid(file)
-  claim if succeeds { is_permutation(result.rules, rules_in(file)) }
-  claim never panics
-
-  rules = plain_parse(file).rules
-  var builder = Builder()
-  for at, rule in rules {
-    invariant builder.rules == rules[..at]
-
-    builder.add(rule)
-  }
-
-  builder.finish() else panic("a sorted map's rules don't overlap")
-}
-
-// Returns none for a bad file. It keeps no line numbers, so it's for `plain_parse` to say why.
-fn try_parse(file: [u8]) -> LabelMap? {
+// Reads the common lines with vectors, and keeps no line numbers. Returns none for a bad file.
+fn fast_parse(file: [u8]) -> LabelMap? {
   claim (result is not none) == is_valid(file)
   claim if result is some(map) { is_permutation(map.rules, rules_in(file)) }
 
@@ -97,6 +84,8 @@ pub fn parse_lines(lines: [u8], edit window: Window, edit batch: Batch) fails Pr
 
 data NumberedRule { line: Int, rule: Rule }
 
+// Reads a line at a time and sorts the rules, which is slow, but can name a bad file's line. The
+// tests compare the fast readers with it.
 pub fn plain_parse(file: [u8]) -> SortedMap fails BadLine {
   claim succeeds == is_valid(file)
   claim if succeeds { is_permutation(result.rules, rules_in(file)) }

@@ -77,7 +77,7 @@ test "two lines of any kinds are refused exactly when they have a label in commo
   (first, second) = (each(Kind.all), each(Kind.all))
   (labels, has_overlap) = each(("7", true), ("8", false), ("0-7", true), ("8-600", false))
   file = "7 {first.text}\n{labels} {second.text}\n"
-  expect (try_parse(file) is none) == has_overlap
+  expect (fast_parse(file) is none) == has_overlap
 }
 
 test "any rule reads back as it was written" (label: Label, operation: Operation) {
@@ -136,7 +136,7 @@ fn outcome(read_rules: fn() -> List<Rule> fails BadLine) -> (List<Rule>, Text) {
 // This tries the fast reader by itself too, since `parse` would hide a good file that it refused.
 fn expect_same_as_plain(file: [u8]) {
   plain = outcome(() => plain_parse(file).rules)
-  expect (try_parse(file) is none) == (plain.1 != "")
+  expect (fast_parse(file) is none) == (plain.1 != "")
   expect outcome(() => parse(file).sorted().rules) == plain
 }
 
@@ -199,7 +199,7 @@ test "a common line with a byte changed, added or removed is read as the plain r
   }
 }
 
-test "a file of several pieces is read whole, and a mistake in its last piece is found" {
+test "the readers agree on a file of 12,000 lines, and on a mistake at its end" {
   lines = List.filled_by(
     12_000,
     at => "{at * 40_503 % 65_536} {["pop", "swap {at}", "forward {at % 300}"][at % 3]}",

@@ -92,7 +92,7 @@ fn read_once(file: io.File) -> LabelMap fails io.Error | BadLine {
 
   // Whatever stopped the pieces, reading the file whole gets past it, or says what's wrong.
   found: LabelMap? = read_pieces(file) catch _ { none }
-  found else map_file.parse_slowly(file.read_all())
+  found else LabelMap.from_sorted(map_file.plain_parse(file.read_all()))
 }
 
 spec fn is_map_of(map: LabelMap, file: [u8]) -> Bool {

@@ -42,7 +42,7 @@ test "a file of several pieces has the plain reader's rules, whichever core gets
   })
 }
 
-// Joining the pieces isn't proved, so this has a rule at each end of both of them.
+// Both pieces have a rule at each end, so a line that was lost or read twice would show.
 test "a line at the edge of a piece is read once, wherever the edge and the file's end fall" {
   first = "1 pop\n{"#".repeat(piece_size - each(7, 8, 10, 15, 16))}\n2 swap 3\n4 pop\n"
   size = each(piece_size + overlap, 2 * piece_size, 2 * piece_size + 1)
