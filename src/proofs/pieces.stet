@@ -1,5 +1,5 @@
 // Proves that a file's pieces have each of its lines once.
-part of map_loader
+part of map_pieces
 
 // Where the first line that follows an LF at or after `at` begins. The first line follows none.
 spec fn line_after(file: [u8], at: Int) -> Int {
