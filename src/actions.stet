@@ -31,7 +31,9 @@ pub const page_size = 1 << 8
 pub const top_size = label_count / page_size
 
 pub type Page = [Action; page_size]
-pub type PageNumber = Int where 0 <= it < top_size
+
+// A label's high bits, which choose its entry in a table's top array.
+pub type TopIndex = Int where 0 <= it < top_size
 
 pub fn Action.new(operation: Operation) -> Action {
   // Packing loses nothing, so only a drop is ever taken for a drop.

@@ -3,7 +3,7 @@
 part builder, proofs/builder
 
 import masks
-import ./actions { Action, Label, Page, PageNumber, drop, label_count, page_size, top_size }
+import ./actions { Action, Label, Page, TopIndex, drop, label_count, page_size, top_size }
 import ./batches { Batch, Entry, Single, entry_code, entry_label, times_entered }
 import ./codes { Code, code_of, decode, long, unmapped }
 import ./long_actions { LongActions }
@@ -68,14 +68,14 @@ pub fn LabelMap.action(self, label: Label) -> Action {
   decode(@codes[label], @longs.get(label))
 }
 
-pub fn LabelMap.fill_page(self, high: PageNumber, edit page: Page) {
+pub fn LabelMap.fill_page(self, high: TopIndex, edit page: Page) {
   claim every low in 0..page_size { page[low] == @action(u32(high * page_size + low)) }
 
   decode_all(@codes.chunk(high, page_size), @longs.page(high), edit page)
 }
 
 // A quick test that two pages have the same actions. It may be false even if they do.
-pub fn LabelMap.is_same_page(self, high: PageNumber, other: PageNumber) -> Bool {
+pub fn LabelMap.is_same_page(self, high: TopIndex, other: TopIndex) -> Bool {
   claim if result {
     every low in 0..page_size {
       @action(u32(high * page_size + low)) == @action(u32(other * page_size + low))

@@ -1,5 +1,5 @@
 // The actions that don't fit in a label's byte. A label has `drop` here until it's given another.
-import ./actions { Action, Label, Page, PageNumber, drop, label_count, page_size, top_size }
+import ./actions { Action, Label, Page, TopIndex, drop, label_count, page_size, top_size }
 import ./sorted_map { Rule }
 
 // Each page of labels has a slot, which is the position of its actions.
@@ -28,13 +28,13 @@ pub fn LongActions.new() -> LongActions {
   LongActions { slots: [0; top_size], pages }
 }
 
-pub inline fn LongActions.page(self, high: PageNumber) -> read Page { @pages[@slots[high]] }
+pub inline fn LongActions.page(self, high: TopIndex) -> read Page { @pages[@slots[high]] }
 
 pub inline fn LongActions.get(self, label: Label) -> Action {
   @page(label / page_size)[label % page_size]
 }
 
-pub inline fn LongActions.share_slot(self, high: PageNumber, other: PageNumber) -> Bool {
+pub inline fn LongActions.share_slot(self, high: TopIndex, other: TopIndex) -> Bool {
   @slots[high] == @slots[other]
 }
 
@@ -103,7 +103,7 @@ spec fn LongActions.is_filled(self, slot: Int, action: Action) -> Bool {
   0 < slot < @pages.size and every other in @pages[slot] { other == action }
 }
 
-inline fn LongActions.point_to(edit self, high: PageNumber, slot: u16, action: Action) {
+inline fn LongActions.point_to(edit self, high: TopIndex, slot: u16, action: Action) {
   proved require action != drop and @is_filled(slot, action)
   claim @is_edit_of(old self, high * page_size, (high + 1) * page_size, action)
   claim @pages == old @pages
@@ -114,7 +114,7 @@ inline fn LongActions.point_to(edit self, high: PageNumber, slot: u16, action: A
 // Returns the page's slot.
 inline fn LongActions.fill_part(
   edit self,
-  high: PageNumber,
+  high: TopIndex,
   from: Int,
   to: Int,
   action: Action,
@@ -143,7 +143,7 @@ inline fn LongActions.fill_part(
   slot
 }
 
-inline fn LongActions.own_slot(edit self, high: PageNumber) -> u16 {
+inline fn LongActions.own_slot(edit self, high: TopIndex) -> u16 {
   claim result == @slots[high] and result != 0
   claim every label: Label { @get(label) == (old self).get(label) }
   claim (old @pages).is_prefix_of(@pages)

@@ -2,7 +2,7 @@
 // and its low bits choose an action in that page.
 part proofs/one_table
 
-import ./actions { Action, Label, Page, PageNumber, drop, page_size, top_size }
+import ./actions { Action, Label, Page, TopIndex, drop, page_size, top_size }
 import ./label_map { LabelMap }
 import ./sorted_map { action_in }
 
@@ -26,25 +26,25 @@ pub type PageTable { top: [i16; top_size], pub readonly actions: List<Action> }
   // The pages are whole, each is used, and they're in the order that the top entries first use
   // them.
   claim @actions.size % page_size == 0 and 1 <= @page_count() <= top_size
-  claim every page in 0..@page_count() { is_used(@top, top_size, page) }
+  claim every number in 0..@page_count() { is_used(@top, top_size, number) }
   claim is_in_order(@top, top_size)
 
 // One of the first `count` top entries points to the page.
-spec fn is_used(top: [i16; top_size], count: Int, page: Int) -> Bool {
-  any high in 0..top_size { high < count and high + top[high] == page }
+spec fn is_used(top: [i16; top_size], count: Int, number: Int) -> Bool {
+  any high in 0..top_size { high < count and high + top[high] == number }
 }
 
 // None of the first `count` top entries points to a page before all the lower pages have been used.
 spec fn is_in_order(top: [i16; top_size], count: Int) -> Bool {
   every high in 0..min(count, top_size) {
-    every page in 0..high + top[high] { is_used(top, high, page) }
+    every number in 0..high + top[high] { is_used(top, high, number) }
   }
 }
 
 pub fn PageTable.page_count(self) -> Int { @actions.size / page_size }
 
 // Which of the stored pages a top entry points to.
-pub fn PageTable.position(self, high: PageNumber) -> Int { high + @top[high] }
+pub fn PageTable.page_number(self, high: TopIndex) -> Int { high + @top[high] }
 
 // Returns the action for a value, or none if the value doesn't fit in 20 bits.
 pub fn PageTable.lookup(self, value: Int) -> Action? {
@@ -92,14 +92,14 @@ pub fn compile(map: LabelMap) -> PageTable {
   claim terminates
 
   var top = [i16(0); top_size], actions = List<Action>(), digests = List<u32>()
-  var page = [drop; page_size], position = 0
+  var page = [drop; page_size], number = 0
   actions.reserve_exact(top_size * page_size)  // Only the part that's used takes memory.
   for high in 0..top_size {
     // The pages so far are all different, and give each label below this page its action.
     invariant is_store(actions, digests) and digests.size <= high
-    invariant high == 0 or position == high - 1 + top[high - 1]
+    invariant high == 0 or number == high - 1 + top[high - 1]
     invariant every done in 0..high { 0 <= done + top[done] < digests.size }
-    invariant every used in 0..digests.size { is_used(top, high, used) }
+    invariant every stored_number in 0..digests.size { is_used(top, high, stored_number) }
     invariant is_in_order(top, high)
     invariant every label in 0..high * page_size {
       actions[Int(top[label / page_size]) * page_size + label] == map.action(u32(label))
@@ -108,10 +108,10 @@ pub fn compile(map: LabelMap) -> PageTable {
     // Most pages are the same as the one before.
     if high == 0 or not map.is_same_page(high, high - 1) {
       map.fill_page(high, edit page)
-      position = store(page, edit actions, edit digests)
+      number = store(page, edit actions, edit digests)
     }
 
-    top[high] = i16(position - high)
+    top[high] = i16(number - high)
   }
 
   PageTable { top, actions }
@@ -151,17 +151,17 @@ pub fn PageTable.replacing(self, from: Action, to: Action) -> PageTable {
 
 // Why pages and top entries aren't those that `compile` would make.
 pub type BadPages =
-  | no_page(entry: Int, page: Int)
-  | out_of_order(entry: Int, page: Int)
-  | unused(page: Int)
-  | repeated(page: Int, earlier: Int)
+  | no_page(entry: Int, number: Int)
+  | out_of_order(entry: Int, number: Int)
+  | unused(number: Int)
+  | repeated(number: Int, earlier_number: Int)
 
-// Puts a table together again, from each top entry's position and the pages end to end.
-pub fn from_pages(positions: [u16], pages: [Action]) -> PageTable fails BadPages {
-  require positions.size == top_size, pages.size % page_size == 0
-  claim if succeeds { result.has_parts(positions, pages) }
+// Puts a table together again, from each top entry's page number and the pages end to end.
+pub fn from_pages(page_numbers: [u16], pages: [Action]) -> PageTable fails BadPages {
+  require page_numbers.size == top_size, pages.size % page_size == 0
+  claim if succeeds { result.has_parts(page_numbers, pages) }
   claim every other: PageTable {
-    if other.has_parts(positions, pages) { succeeds }
+    if other.has_parts(page_numbers, pages) { succeeds }
   }
 
   claim never panics
@@ -169,18 +169,18 @@ pub fn from_pages(positions: [u16], pages: [Action]) -> PageTable fails BadPages
 
   page_count = pages.size / page_size
   var top = [i16(0); top_size], used = 0
-  for high, position in positions {
+  for high, number in page_numbers {
     invariant 0 <= used <= min(high, page_count)
     invariant every done in 0..high {
-      done + top[done] == positions[done] and positions[done] < used
+      done + top[done] == page_numbers[done] and page_numbers[done] < used
     }
 
-    invariant every lower in 0..used { is_used(top, high, lower) }
+    invariant every number in 0..used { is_used(top, high, number) }
 
-    if position >= page_count { fail BadPages.no_page(high, position) }
-    if position > used { fail BadPages.out_of_order(high, position) }
-    if position == used { used += 1 }
-    top[high] = i16(Int(position) - high)
+    if number >= page_count { fail BadPages.no_page(high, number) }
+    if number > used { fail BadPages.out_of_order(high, number) }
+    if number == used { used += 1 }
+    top[high] = i16(Int(number) - high)
   }
 
   if used < page_count { fail BadPages.unused(used) }
@@ -191,17 +191,17 @@ pub fn from_pages(positions: [u16], pages: [Action]) -> PageTable fails BadPages
     invariant is_store(actions, digests) and actions == pages[..number * page_size]
 
     page.copy_from(pages.chunk(number, page_size))
-    position = store(page, edit actions, edit digests)
-    if position != number { fail BadPages.repeated(number, position) }
+    stored_number = store(page, edit actions, edit digests)
+    if stored_number != number { fail BadPages.repeated(number, stored_number) }
   }
 
   PageTable { top, actions }
 }
 
-pub spec fn PageTable.has_parts(self, positions: [u16], pages: [Action]) -> Bool {
+pub spec fn PageTable.has_parts(self, page_numbers: [u16], pages: [Action]) -> Bool {
   @actions == pages
-    and positions.size == top_size
-    and every high in 0..top_size { @position(high) == positions[high] }
+    and page_numbers.size == top_size
+    and every high in 0..top_size { @page_number(high) == page_numbers[high] }
 }
 
 // The table agrees with the reference on every value.
@@ -218,7 +218,7 @@ spec fn is_store(actions: [Action], digests: [u32]) -> Bool {
     }
 }
 
-// Returns the page's position among the stored ones, and adds it if it's new. There are at most
+// Returns the page's number among the stored ones, and adds it if it's new. There are at most
 // 4,096 digests, so a scan with vectors takes about as long as working out one of them.
 fn store(page: Page, edit actions: List<Action>, edit digests: List<u32>) -> Int {
   require actions.size == digests.size * page_size
@@ -228,13 +228,13 @@ fn store(page: Page, edit actions: List<Action>, edit digests: List<u32>) -> Int
   claim 0 <= result < digests.size and actions.chunk(result, page_size) == page
 
   digest = digest_of(page)
-  var position: Size = 0
-  while find_digest(digests[position..], digest) is some(distance) {
-    invariant every i in 0..position { digests[i] != digest or actions.chunk(i, page_size) != page }
+  var number: Size = 0
+  while find_digest(digests[number..], digest) is some(distance) {
+    invariant every i in 0..number { digests[i] != digest or actions.chunk(i, page_size) != page }
 
-    position += distance
-    if actions.chunk(position, page_size) == page { return position }
-    position += 1
+    number += distance
+    if actions.chunk(number, page_size) == page { return number }
+    number += 1
   }
 
   actions.extend(page)

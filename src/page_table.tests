@@ -6,7 +6,7 @@ import ./sorted_map { Rule, SortedMap }
 fn PageTable.pages(self) -> List<List<Action>> { @actions.chunks(page_size).map(page => copy page) }
 
 // The page that each top entry points to.
-fn PageTable.positions(self) -> List<Int> { List.filled_by(top_size, high => high + @top[high]) }
+fn PageTable.page_numbers(self) -> List<Int> { List.filled_by(top_size, high => high + @top[high]) }
 
 // The plain version: one action for each label, with no search and no pages.
 fn flat_table(map: SortedMap) -> List<Action> {
@@ -44,7 +44,9 @@ test "the table agrees with the reference around the ends of each rule" (stretch
   }
 
   expect Set.of(compiled.pages()).size == compiled.pages().size
-  expect Set.of(compiled.positions()).size == compiled.pages().size  // No page is stored in vain.
+
+  // No page is stored in vain.
+  expect Set.of(compiled.page_numbers()).size == compiled.pages().size
 }
 
 test "a value outside 20 bits is rejected, even if its low bits are mapped" {
@@ -55,7 +57,7 @@ test "a value outside 20 bits is rejected, even if its low bits are mapped" {
 test "equal pages are stored once, however their rules are written" {
   compiled = compile(parse("0-9 pop\n256-260 pop\n261-265 pop\n512-767 drop\n"))
   expect compiled.pages().size == 2
-  expect compiled.positions()[..4] == [0, 0, 1, 1]
+  expect compiled.page_numbers()[..4] == [0, 0, 1, 1]
 }
 
 test "pages that differ only in their last action are kept apart" {
@@ -104,7 +106,7 @@ test "pages that become equal are stored once, and later ones move up" {
   (from, to) = each((1, 2), (2, 1))
   replaced = compiled.replacing(Action(:forward(u32(from))), Action(:forward(u32(to))))
   expect compiled.page_count() == 5 and replaced.page_count() == 4
-  expect replaced.positions()[..5] == [0, 1, 0, 2, 3]
+  expect replaced.page_numbers()[..5] == [0, 1, 0, 2, 3]
 }
 
 test "replacing an action gives the table of the edited map" (

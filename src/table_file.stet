@@ -32,7 +32,7 @@ pub fn encode(compiled: PageTable) -> List<u8> {
     invariant file.size == top_at + 2 * high and has_header(file, compiled)
     invariant has_top(file, compiled, high)
 
-    file.put_le16(u16(compiled.position(high)))
+    file.put_le16(u16(compiled.page_number(high)))
   }
 
   for at, action in compiled.actions {
@@ -61,7 +61,7 @@ pub type BadTable =
   | wrong_page_count(u32)
   | wrong_size(size: Int, page_count: u32)
   | wrong_checksum
-  | bad_action(page: Int, low: Int)
+  | bad_action(number: Int, low: Int)
   | bad_pages(BadPages)
 
 pub BadTable is Shown {
@@ -75,11 +75,13 @@ pub BadTable is Shown {
       :wrong_size(size, count) =>
         "its length is {size} bytes, and its page count of {count} calls for {size_for(count)}"
       :wrong_checksum => "its checksum doesn't match its contents"
-      :bad_action(page, low) => "action {low} of page {page} is impossible"
-      :bad_pages(:no_page(entry, page)) => "top entry {entry} names page {page}, which isn't there"
-      :bad_pages(:out_of_order(entry, page)) => "top entry {entry} uses page {page} out of order"
-      :bad_pages(:unused(page)) => "page {page} is unused"
-      :bad_pages(:repeated(page, earlier)) => "page {page} repeats page {earlier}"
+      :bad_action(number, low) => "action {low} of page {number} is impossible"
+      :bad_pages(:no_page(entry, number)) =>
+        "top entry {entry} names page {number}, which isn't there"
+      :bad_pages(:out_of_order(entry, number)) =>
+        "top entry {entry} uses page {number} out of order"
+      :bad_pages(:unused(number)) => "page {number} is unused"
+      :bad_pages(:repeated(number, earlier)) => "page {number} repeats page {earlier}"
     }
   }
 }
@@ -106,9 +108,9 @@ pub fn decode(file: [u8]) -> PageTable fails BadTable {
     fail BadTable.wrong_checksum
   }
 
-  positions = List.filled_by(top_size, high => file.load_le16(top_at + 2 * high))
+  page_numbers = List.filled_by(top_size, high => file.load_le16(top_at + 2 * high))
   pages = read_actions(file, Int(page_count) * page_size)
-  page_table.from_pages(positions, pages) catch e { fail BadTable.bad_pages(e) }
+  page_table.from_pages(page_numbers, pages) catch e { fail BadTable.bad_pages(e) }
 }
 
 fn read_actions(file: [u8], count: Size) -> List<Action> fails BadTable {

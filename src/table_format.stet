@@ -22,7 +22,7 @@ pub spec fn has_header(file: [u8], compiled: PageTable) -> Bool {
 // The file has the first `count` of the table's top entries.
 pub spec fn has_top(file: [u8], compiled: PageTable, count: Int) -> Bool {
   every high in 0..min(count, 4096) {
-    file.le16(16 + 2 * high) is some(page) and page == compiled.position(high)
+    file.le16(16 + 2 * high) is some(page) and page == compiled.page_number(high)
   }
 }
 

@@ -20,11 +20,11 @@ pub proof fn answers_fix_table(a: PageTable, b: PageTable) {
   same_pages(a.actions, b.actions, a.page_count())
 }
 
-spec fn PageTable.page_at(self, high: PageNumber) -> [Action] {
-  @actions.chunk(@position(high), page_size)
+spec fn PageTable.page_at(self, high: TopIndex) -> [Action] {
+  @actions.chunk(@page_number(high), page_size)
 }
 
-proof fn same_page(a: PageTable, b: PageTable, high: PageNumber) {
+proof fn same_page(a: PageTable, b: PageTable, high: TopIndex) {
   require have_same_answers(a, b)
   claim a.page_at(high) == b.page_at(high)
 
@@ -44,24 +44,24 @@ proof fn same_top(a: PageTable, b: PageTable, count: Int) {
   }
 }
 
-// If a's position were lower, b would have used it already, for the same actions. So b would store
-// them twice.
-proof fn is_not_lower(a: PageTable, b: PageTable, high: PageNumber) {
+// If a's page number were lower, b would have used it already, for the same actions. So b would
+// store them twice.
+proof fn is_not_lower(a: PageTable, b: PageTable, high: TopIndex) {
   require a.page_at(high) == b.page_at(high)
   require every earlier in 0..high {
     a.top[earlier] == b.top[earlier] and a.page_at(earlier) == b.page_at(earlier)
   }
 
-  claim a.position(high) >= b.position(high)
+  claim a.page_number(high) >= b.page_number(high)
 
-  spec lower = a.position(high)
-  prove if lower < b.position(high) {
-    b.actions.chunk(b.position(high), page_size) != b.actions.chunk(lower, page_size)
+  spec lower = a.page_number(high)
+  prove if lower < b.page_number(high) {
+    b.actions.chunk(b.page_number(high), page_size) != b.actions.chunk(lower, page_size)
   } by {
-    pages_differ(b, b.position(high), lower)
+    pages_differ(b, b.page_number(high), lower)
   }
 
-  prove if lower < b.position(high) { is_used(b.top, high, lower) }
+  prove if lower < b.page_number(high) { is_used(b.top, high, lower) }
 }
 
 proof fn pages_differ(a: PageTable, i: Int, j: Int) {
@@ -71,7 +71,7 @@ proof fn pages_differ(a: PageTable, i: Int, j: Int) {
 
 proof fn same_pages(a: [Action], b: [Action], count: Int) {
   require 0 <= count, count * page_size <= a.size, a.size == b.size
-  require every page in 0..count { a.chunk(page, page_size) == b.chunk(page, page_size) }
+  require every number in 0..count { a.chunk(number, page_size) == b.chunk(number, page_size) }
   claim a[..count * page_size] == b[..count * page_size]
 
   if count > 0 { same_pages(a, b, count - 1) }
