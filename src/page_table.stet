@@ -2,8 +2,9 @@
 // and its low bits choose an action in that page.
 part proofs/one_table
 
-import ./actions { Action, Label, Page, TopIndex, drop, page_size, top_size }
+import ./actions { Action, Label, TopIndex, drop, page_size, top_size }
 import ./label_map { LabelMap }
+import ./page_store { PageStore }
 import ./sorted_map { action_in }
 
 pub const top_bytes = top_size * 2
@@ -91,30 +92,29 @@ pub fn compile(map: LabelMap) -> PageTable {
   claim never panics
   claim terminates
 
-  var top = [i16(0); top_size], actions = List<Action>(), digests = List<u32>()
+  var top = [i16(0); top_size], store = PageStore.with_room(top_size)
   var page = [drop; page_size], number = 0
-  actions.reserve_exact(top_size * page_size)  // Only the part that's used takes memory.
   for high in 0..top_size {
     // The pages so far are all different, and give each label below this page its action.
-    invariant is_store(actions, digests) and digests.size <= high
+    invariant store.page_count() <= high
     invariant high == 0 or number == high - 1 + top[high - 1]
-    invariant every done in 0..high { 0 <= done + top[done] < digests.size }
-    invariant every stored_number in 0..digests.size { is_used(top, high, stored_number) }
+    invariant every done in 0..high { 0 <= done + top[done] < store.page_count() }
+    invariant every stored_number in 0..store.page_count() { is_used(top, high, stored_number) }
     invariant is_in_order(top, high)
     invariant every label in 0..high * page_size {
-      actions[Int(top[label / page_size]) * page_size + label] == map.action(u32(label))
+      store.actions[Int(top[label / page_size]) * page_size + label] == map.action(u32(label))
     }
 
     // Most pages are the same as the one before.
     if high == 0 or not map.is_same_page(high, high - 1) {
       map.fill_page(high, edit page)
-      number = store(page, edit actions, edit digests)
+      number = store.add(page)
     }
 
     top[high] = i16(number - high)
   }
 
-  PageTable { top, actions }
+  PageTable { top, actions: store.into_actions() }
 }
 
 // The table in which the labels that had one action have another. Pages may become equal, so
@@ -127,14 +127,13 @@ pub fn PageTable.replacing(self, from: Action, to: Action) -> PageTable {
   claim never panics
   claim terminates
 
-  var top = [i16(0); top_size], actions = List<Action>(), digests = List<u32>()
+  var top = [i16(0); top_size], store = PageStore.with_room(@page_count())
   var page = [drop; page_size]
-  actions.reserve_exact(@actions.size)
   for high in 0..top_size {
-    invariant is_store(actions, digests) and digests.size <= high
-    invariant every done in 0..high { 0 <= done + top[done] < digests.size }
+    invariant store.page_count() <= high
+    invariant every done in 0..high { 0 <= done + top[done] < store.page_count() }
     invariant every label in 0..high * page_size {
-      actions[Int(top[label / page_size]) * page_size + label]
+      store.actions[Int(top[label / page_size]) * page_size + label]
         == if @action(u32(label)) == from { to } else { @action(u32(label)) }
     }
 
@@ -143,10 +142,10 @@ pub fn PageTable.replacing(self, from: Action, to: Action) -> PageTable {
       page[low] = if action == from { to } else { action }
     }
 
-    top[high] = i16(store(page, edit actions, edit digests) - high)
+    top[high] = i16(store.add(page) - high)
   }
 
-  PageTable { top, actions }
+  PageTable { top, actions: store.into_actions() }
 }
 
 // Why pages and top entries aren't those that `compile` would make.
@@ -185,17 +184,20 @@ pub fn from_pages(page_numbers: [u16], pages: [Action]) -> PageTable fails BadPa
 
   if used < page_count { fail BadPages.unused(used) }
 
-  var actions = List<Action>(), digests = List<u32>(), page = [drop; page_size]
-  actions.reserve_exact(pages.size)
+  var store = PageStore.with_room(page_count), page = [drop; page_size]
   for number in 0..page_count {
-    invariant is_store(actions, digests) and actions == pages[..number * page_size]
+    invariant store.actions == pages[..number * page_size]
 
     page.copy_from(pages.chunk(number, page_size))
-    stored_number = store(page, edit actions, edit digests)
+    stored_number = store.add(page)
+
+    // So a page is refused only if it's the same as an earlier one.
+    prove stored_number <= number
+      and pages.chunk(stored_number, page_size) == pages.chunk(number, page_size)
     if stored_number != number { fail BadPages.repeated(number, stored_number) }
   }
 
-  PageTable { top, actions }
+  PageTable { top, actions: store.into_actions() }
 }
 
 pub spec fn PageTable.has_parts(self, page_numbers: [u16], pages: [Action]) -> Bool {
@@ -208,61 +210,3 @@ pub spec fn PageTable.has_parts(self, page_numbers: [u16], pages: [Action]) -> B
 pub proof fn agrees_with_search(map: LabelMap, value: Int) {
   claim compile(map).lookup(value) == map.sorted().lookup(value)
 }
-
-// Each stored page has its digest, and no two are the same.
-spec fn is_store(actions: [Action], digests: [u32]) -> Bool {
-  actions.size == digests.size * page_size
-    and (every i in 0..digests.size { digests[i] == digest_of(actions.chunk(i, page_size)) })
-    and every i in 0..digests.size {
-      every j in 0..i { actions.chunk(i, page_size) != actions.chunk(j, page_size) }
-    }
-}
-
-// Returns the page's number among the stored ones, and adds it if it's new. There are at most
-// 4,096 digests, so a scan with vectors takes about as long as working out one of them.
-fn store(page: Page, edit actions: List<Action>, edit digests: List<u32>) -> Int {
-  require actions.size == digests.size * page_size
-  claim if is_store(old actions, old digests) { is_store(actions, digests) }
-  claim actions == old actions or (actions == old actions + page[..] and result == old digests.size)
-  claim actions.size == digests.size * page_size
-  claim 0 <= result < digests.size and actions.chunk(result, page_size) == page
-
-  digest = digest_of(page)
-  var number: Size = 0
-  while find_digest(digests[number..], digest) is some(distance) {
-    invariant every i in 0..number { digests[i] != digest or actions.chunk(i, page_size) != page }
-
-    number += distance
-    if actions.chunk(number, page_size) == page { return number }
-    number += 1
-  }
-
-  actions.extend(page)
-  digests.push(digest)
-  digests.size - 1
-}
-
-simd fn find_digest(digests: [u32], digest: u32) -> Int? {
-  claim result == digests.find(digest)
-
-  for at, other in digests {
-    if other == digest { return at }
-  }
-
-  none
-}
-
-// Each action is mixed with its place, so that pages with the same actions in another order differ.
-simd fn digest_of(page: [Action]) -> u32 {
-  require page.size == page_size
-
-  var digest = u32(0)
-  for low in 0..page_size {
-    mixed = (page[low].bits ^ place_keys[low]) *% 0x85eb_ca6b
-    digest = digest +% ((mixed ^ (mixed >> 15)) *% 0xc2b2_ae35)
-  }
-
-  digest
-}
-
-const place_keys = List.filled_by(page_size, low => u32(low) *% 0x9e37_79b9)

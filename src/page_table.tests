@@ -87,14 +87,6 @@ test "a page counts as shared from its second top entry on" {
     == Sharing { stored_pages: 2, shared_pages: 2, entries_that_share: 4096 }
 }
 
-test "pages whose digests are equal are still told apart" {
-  (first, second) = ([drop; page_size], [Action(:pop); page_size])
-  var actions = first.list(), digests: List<u32> = [digest_of(second)]
-  expect store(second, edit actions, edit digests) == 1
-  expect store(second, edit actions, edit digests) == 1
-  expect actions == first.list() + second.list()
-}
-
 test "replacing an action leaves other kinds of action with the same number alone" {
   compiled = compile(parse("0 forward 0\n1 swap 0\n2 pop\n3 forward 1\n1048575 forward 0\n"))
   expect compiled.replacing(Action(:forward(0)), Action(:forward(9)))
