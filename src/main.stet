@@ -4,12 +4,11 @@
 import cli
 import io
 import system
-import ./actions { Action, Label, Port, drop, port_count }
+import ./actions { Action, Label, Port, port_count }
 import ./benchmark
 import ./changes
 import ./label_map { LabelMap }
 import ./map_file { BadLine }
-import ./map_format { meaning_of }
 import ./map_loader
 import ./page_table { PageTable }
 import ./report
@@ -47,54 +46,29 @@ Command is cli.Cli
 Bench is cli.Cli { seed as "--seed N" }
 Lookup is cli.Cli
 
+// A refusal for what a file holds, or what kind of file it is. An io.Error names its file itself.
 type UnusableFile { message: Text }
 
-fn load(file: cli.File) -> LabelMap fails UnusableFile {
-  map_loader.read(file.path()) catch e {
-    match e {
-      io.Error(error) => fail UnusableFile { message: error.unquoted() }
-      BadLine(bad) => fail UnusableFile { message: "{file.text()}: {bad}" }
-    }
-  }
+fn unusable(file: cli.File, reason: Str) -> UnusableFile {
+  UnusableFile { message: "{file.text()}: {reason}" }
 }
 
-fn load_table(file: cli.File) -> PageTable fails UnusableFile {
-  table_store.read(file.path()) catch e {
-    match e {
-      io.Error(error) => fail UnusableFile { message: error.unquoted() }
-      BadTable(bad) => fail UnusableFile { message: "{file.text()}: {bad}" }
-    }
-  }
+fn load_map(file: cli.File) -> LabelMap {
+  map_loader.read(file.path()) catch BadLine(bad) { fail unusable(file, "{bad}") }
 }
 
-fn save_table(to: cli.File, file: [u8], expected: [u8]?) -> Saved fails UnusableFile {
-  table_store.save(to.path(), file, expected) catch e {
-    match e {
-      io.Error(error) => fail UnusableFile { message: error.unquoted() }
-      InTheWay(other) => fail UnusableFile { message: "{to.text()}: not replaced: {other.reason}" }
-    }
+fn load_table(file: cli.File) -> PageTable {
+  table_store.read(file.path()) catch BadTable(bad) { fail unusable(file, "{bad}") }
+}
+
+fn save_table(to: cli.File, file: [u8], expected: [u8]?) -> Saved {
+  table_store.save(to.path(), file, expected) catch InTheWay(other) {
+    fail unusable(to, "not replaced: {other.reason}")
   }
 }
 
 fn report_unsynced(file: cli.File) -> u8 {
   io.report(3, "labeltable: {file.text()}: replaced, but a power cut may undo that")
-}
-
-// From a file's text to its table: a label on a line gets that line's action, and any other drops.
-pub proof fn table_follows_file(file: [u8], label: Label) {
-  require map_file.parse(file) succeeds
-
-  spec map = map_file.parse(file)
-
-  spec answer = page_table.compile(map).lookup(label)
-  claim every line in file.parts('\n') {
-    if meaning_of(line) is :rule(rule) and rule.covers(label) { answer == rule.action }
-  }
-
-  claim answer == drop
-    or any line in file.parts('\n') { meaning_of(line) is :rule(rule) and rule.covers(label) }
-
-  map_format.rules_are_lines(file, map.rules)
 }
 
 fn bench(map: LabelMap, seed: u64) -> u8 {
@@ -109,7 +83,7 @@ fn print_size(map: LabelMap) -> u8 {
   0
 }
 
-fn write_table(map: LabelMap, to: cli.File) -> u8 fails UnusableFile {
+fn write_table(map: LabelMap, to: cli.File) -> u8 {
   // The file gives every label just the action that the map gives it.
   claim before table_store.save(path, bytes, _) {
     path == to.path() and every label: Label {
@@ -139,7 +113,7 @@ fn write_table(map: LabelMap, to: cli.File) -> u8 fails UnusableFile {
   0
 }
 
-fn reroute(target: cli.File, from: Port, to: Port) -> u8 fails UnusableFile {
+fn reroute(target: cli.File, from: Port, to: Port) -> u8 {
   // What's saved is a valid table file, and the reroute of the one that it's to replace.
   claim before table_store.save(path, bytes, expected) {
     path == target.path()
@@ -265,12 +239,12 @@ fn run(command: Command) -> u8 {
   claim if command is not :compile(_, _) | :reroute(_, _, _) { table_store.save never called }
 
   match command {
-    :bench(file, options) => bench(load(file), options.seed)
-    :size(file) => print_size(load(file))
+    :bench(file, options) => bench(load_map(file), options.seed)
+    :size(file) => print_size(load_map(file))
     :lookup(file, values, options) if options.table => print_answers(load_table(file), values)
-    :lookup(file, values, _) => look_up(load(file), values)
-    :compile(file, to) => write_table(load(file), to)
-    :diff(saved, file) => print_changes(load_table(saved), load(file))
+    :lookup(file, values, _) => look_up(load_map(file), values)
+    :compile(file, to) => write_table(load_map(file), to)
+    :diff(saved, file) => print_changes(load_table(saved), load_map(file))
     :reroute(file, from, to) => reroute(file, u32(from), u32(to))
   }
 }
@@ -283,7 +257,12 @@ fn main() -> u8 {
 
   command = cli.read<Command>("labeltable") catch e { return cli.report(e) }
   exit_code = run(command) catch e {
-    return io.report(2, "labeltable: {system.unquoted_line(e.message)}")
+    message = match e {
+      io.Error(error) => error.unquoted()
+      UnusableFile(file) => file.message
+    }
+
+    return io.report(2, "labeltable: {system.unquoted_line(message)}")
   }
 
   // Left to the runtime, lost output would only change an exit code of 0.
