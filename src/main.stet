@@ -1,12 +1,11 @@
-// The command line. It exits with 1 if a value was rejected, `diff` found a change or `reroute` had
-// none to make, with 2 if the arguments or a file can't be used, with 3 if a new table file
-// couldn't be synced, and with 101 if output was lost.
+// The command line.
 import cli
 import io
 import system
 import ./actions { Action, Label, Port, port_count }
 import ./benchmark
 import ./changes
+import ./exit_codes
 import ./label_map { LabelMap }
 import ./map_file { BadLine }
 import ./map_loader
@@ -68,19 +67,22 @@ fn save_table(to: cli.File, file: [u8], expected: [u8]?) -> Saved {
 }
 
 fn report_unsynced(file: cli.File) -> u8 {
-  io.report(3, "labeltable: {file.text()}: replaced, but a power cut may undo that")
+  io.report(
+    exit_codes.unsynced,
+    "labeltable: {file.text()}: replaced, but a power cut may undo that",
+  )
 }
 
 fn bench(map: LabelMap, seed: u64) -> u8 {
   compiled = page_table.compile(map)
   Console.print("{report.size_text(map, compiled)}\n")
   Console.print(report.speed_text(benchmark.run(map, compiled, seed)))
-  0
+  exit_codes.success
 }
 
 fn print_size(map: LabelMap) -> u8 {
   Console.print(report.size_text(map, page_table.compile(map)))
-  0
+  exit_codes.success
 }
 
 fn write_table(map: LabelMap, to: cli.File) -> u8 {
@@ -110,7 +112,7 @@ fn write_table(map: LabelMap, to: cli.File) -> u8 {
 
   if save_table(to, file, none) is not :synced { return report_unsynced(to) }
   Console.print("{report.size_text(map, compiled)}\n{report.file_text(file)}")
-  0
+  exit_codes.success
 }
 
 fn reroute(target: cli.File, from: Port, to: Port) -> u8 {
@@ -166,7 +168,7 @@ fn reroute(target: cli.File, from: Port, to: Port) -> u8 {
     }
 
     Console.print("{report.reroute_text(count, from, to)}\n{report.file_text(file)}")
-    return if count > 0 { 0 } else { 1 }
+    return if count > 0 { exit_codes.success } else { exit_codes.nothing_rerouted }
   }
 }
 
@@ -187,7 +189,7 @@ fn print_answers(compiled: PageTable, values: [Int]) -> u8 {
   claim io.printed() == values.flat_map(value => answer_line(compiled, value))
   claim result == if every value in values { 0 <= value < 1 << 20 } { 0 } else { 1 }
 
-  var exit_code: u8 = 0
+  var exit_code = exit_codes.success
   for at, value in values {
     invariant io.printed() == values[..at].flat_map(done => answer_line(compiled, done))
 
@@ -195,7 +197,7 @@ fn print_answers(compiled: PageTable, values: [Int]) -> u8 {
       Console.print("{value} {action}")
     } else {
       Console.print("{value} rejected: not a 20-bit label")
-      exit_code = 1
+      exit_code = exit_codes.value_rejected
     }
   }
 
@@ -230,7 +232,7 @@ fn print_changes(saved: PageTable, map: LabelMap) -> u8 {
     Console.print("{run}")
   }
 
-  if runs.is_empty() { 0 } else { 1 }
+  if runs.is_empty() { exit_codes.success } else { exit_codes.labels_differ }
 }
 
 fn run(command: Command) -> u8 {
@@ -262,10 +264,13 @@ fn main() -> u8 {
       UnusableFile(file) => file.message
     }
 
-    return io.report(2, "labeltable: {system.unquoted_line(message)}")
+    return io.report(exit_codes.refused, "labeltable: {system.unquoted_line(message)}")
   }
 
   // Left to the runtime, lost output would only change an exit code of 0.
-  if Stdout.flush() is not :done { return io.report(101, "labeltable: output was lost") }
+  if Stdout.flush() is not :done {
+    return io.report(exit_codes.output_lost, "labeltable: output was lost")
+  }
+
   exit_code
 }
