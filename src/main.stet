@@ -15,7 +15,7 @@ import ./sorted_map { Rule, action_in }
 import ./table_file { BadTable }
 import ./table_format { is_rerouted, operation_in }
 import ./table_store { InTheWay }
-import ./turns { Saved }
+import ./turns { Overtaken }
 
 // Compiles a map of 20-bit labels into a two-level lookup table.
 type Command =
@@ -60,12 +60,6 @@ fn load_table(file: cli.File) -> PageTable {
   table_store.read(file.path()) catch BadTable(bad) { fail unusable(file, "{bad}") }
 }
 
-fn save_table(to: cli.File, file: [u8], expected: [u8]?) -> Saved {
-  table_store.save(to.path(), file, expected) catch InTheWay(other) {
-    fail unusable(to, "not replaced: {other.reason}")
-  }
-}
-
 fn report_unsynced(file: cli.File) -> u8 {
   io.report(
     exit_codes.unsynced,
@@ -87,7 +81,8 @@ fn print_size(map: LabelMap) -> u8 {
 
 fn write_table(map: LabelMap, to: cli.File) -> u8 {
   // The file gives every label just the action that the map gives it.
-  claim before table_store.save(path, bytes, _) {
+  claim never uses files except [table_store.save]
+  claim before table_store.save(path, bytes) {
     path == to.path() and every label: Label {
       operation_in(bytes, label) == action_in(map.rules, label).operation()
     }
@@ -110,35 +105,37 @@ fn write_table(map: LabelMap, to: cli.File) -> u8 {
     table_format.router_agrees(file, compiled, label)
   }
 
-  if save_table(to, file, none) is not :synced { return report_unsynced(to) }
+  saved = table_store.save(to.path(), file) catch InTheWay(other) {
+    fail unusable(to, other.message)
+  }
+
+  if saved is :unsynced { return report_unsynced(to) }
   Console.print("{report.size_text(map, compiled)}\n{report.file_text(file)}")
   exit_codes.success
 }
 
 fn reroute(target: cli.File, from: Port, to: Port) -> u8 {
   // What's saved is a valid table file, and the reroute of the one that it's to replace.
-  claim before table_store.save(path, bytes, expected) {
+  claim never uses files except [files.read, table_store.save_if_unchanged]
+  claim before table_store.save_if_unchanged(path, expected, bytes) {
     path == target.path()
       and table_file.decode(bytes) succeeds
-      and expected is some(before)
-      and is_rerouted(before, bytes, from, to)
+      and is_rerouted(expected, bytes, from, to)
   }
 
   // Nothing is saved unless the table that was just read is accepted, and has a label to move.
-  claim before table_store.save(_, _, _) {
+  claim before table_store.save_if_unchanged(_, _, _) {
     last load_table(_) returned loaded and has_label_to_move(loaded, from, to)
   }
 
-  claim if succeeds and result == 0 { table_store.save returned :synced }
+  claim if succeeds and result == 0 { table_store.save_if_unchanged returned :synced }
   claim if succeeds and result == 1 {
     last load_table(_) returned loaded and not has_label_to_move(loaded, from, to)
   }
 
   // A refusal prints nothing, and never follows a save that was made.
   claim if fails {
-    Console.print never called
-      and not table_store.save returned :synced
-      and not table_store.save returned :unsynced
+    Console.print never called and table_store.save_if_unchanged never returned _
   }
 
   loop {
@@ -160,11 +157,15 @@ fn reroute(target: cli.File, from: Port, to: Port) -> u8 {
         table_format.router_agrees(file, rerouted, label)
       }
 
-      match save_table(target, file, before[..]) {
-        :synced => {}
-        :unsynced => return report_unsynced(target)
-        :overtaken => continue  // Another command has replaced the table, so reroute that one.
+      saved = table_store.save_if_unchanged(target.path(), before, file) catch e {
+        match e {
+          Overtaken(_) => continue  // Another command has replaced the table, so reroute that one.
+          InTheWay(other) => fail unusable(target, other.message)
+          io.Error(error) => fail error
+        }
       }
+
+      if saved is :unsynced { return report_unsynced(target) }
     }
 
     Console.print("{report.reroute_text(count, from, to)}\n{report.file_text(file)}")
@@ -237,8 +238,9 @@ fn print_changes(saved: PageTable, map: LabelMap) -> u8 {
 
 fn run(command: Command) -> u8 {
   // Only `compile` and `reroute` change a file.
-  claim never uses files except [files.read, table_store.save]
-  claim if command is not :compile(_, _) | :reroute(_, _, _) { table_store.save never called }
+  claim never uses files except [files.read, table_store.save, table_store.save_if_unchanged]
+  claim if command is not :compile(_, _) { table_store.save never called }
+  claim if command is not :reroute(_, _, _) { table_store.save_if_unchanged never called }
 
   match command {
     :bench(file, options) => bench(load_map(file), options.seed)

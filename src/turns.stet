@@ -12,15 +12,60 @@ import tasks
 import unix { FileInfo }
 
 // `unsynced` means that readers get the new file, but a power cut may bring back the old one.
-// `overtaken` means that nothing was done, since the file didn't have the bytes that were expected.
-pub type Saved = synced | unsynced | overtaken
+pub type Saved = synced | unsynced
 
-// If this fails, it hasn't changed the file.
-pub fn replace_whole(path: Path, file: [u8], expected: [u8]?) -> Saved fails io.Error {
-  // Nothing is written but these bytes, to a draft that was made in turn.
+// The file no longer has the bytes that were expected.
+pub type Overtaken {}
+
+// Replaces whatever is there. If this fails, it hasn't changed the file.
+pub fn replace(path: Path, file: [u8]) -> Saved fails io.Error {
+  claim never uses files except [files.read, publish_in_turn, Turn.write_draft]
+  claim before OpenFile.write_at(_, at, bytes) { at == 0 and bytes == file }
+  claim before Disk.publish(_, _, _) { is_draft_synced() }
+  claim if succeeds { Turn.publish returned _ }
+  claim if fails { Disk.publish never returned :done }
+
+  publish_in_turn(path, turn => turn.write_draft(file))
+}
+
+// The same for bytes that were made from the `expected` ones, and so mustn't replace any others.
+pub fn replace_if_unchanged(path: Path, expected: [u8], file: [u8]) -> Saved
+    fails io.Error | Overtaken {
+  claim never uses files except [files.read, publish_in_turn, Turn.write_draft]
+  claim before OpenFile.write_at(_, at, bytes) { at == 0 and bytes == file }
+  claim before Disk.publish(_, _, _) {
+    is_draft_synced() and last io.File.read_exact(_, _, _) returned seen and seen == expected
+  }
+
+  claim if succeeds { Turn.publish returned _ }
+  claim if fails { Disk.publish never returned :done }
+
+  publish_in_turn(path, turn => {
+    if not turn.finds(expected) { fail Overtaken {} }
+    turn.write_draft(file)
+
+    // Other programs don't wait for a turn, so look again as late as possible.
+    if not turn.finds(expected) { fail Overtaken {} }
+  })
+}
+
+spec fn is_draft_synced() -> Bool {
+  OpenFile.write_at returned _ and last Disk.sync_yielding returned :done
+}
+
+type Turn {
+  path: Path,        // As the caller gave it, which is how errors name it.
+  target: Path,      // Where any link at `path` led when the turn began.
+  folder: OpenFile,  // The one that holds `target`.
+  draft: OpenFile,
+}
+
+// Waits for a turn, has `prepare` write the draft, and renames that into place.
+fn publish_in_turn<E>(path: Path, prepare: fn(Turn) fails E) -> Saved {
+  // Nothing is written but a draft that was made in turn.
   claim never uses files except [
     files.read,
-    explained,
+    error_from_trial_save,
     Disk.open_to_change,
     Disk.draft_in_turn,
     OpenFile.write_at,
@@ -30,48 +75,33 @@ pub fn replace_whole(path: Path, file: [u8], expected: [u8]?) -> Saved fails io.
     Disk.close,
   ]
 
-  claim before OpenFile.write_at(_, at, bytes) { at == 0 and bytes == file }
-
-  // It's renamed only once it's whole and synced, and any bytes that are expected were just seen.
-  claim before Disk.publish(_, _, _) {
-    OpenFile.write_at returned _
-      and last Disk.sync_yielding returned :done
-      and (expected is none
-        or (last io.File.read_exact(_, _, _) returned seen and seen == expected))
+  turn = wait_for_turn(path) catch FsError(reason) {
+    fail if reason is :denied { error_from_trial_save(path) } else { io.error(path, reason) }
   }
 
-  // The result says whether it was renamed.
-  claim if fails or result is :overtaken { Disk.publish never returned :done }
-  claim if succeeds and result is not :overtaken { Turn.publish returned _ }
-  claim if succeeds and result is :overtaken { expected is not none }
-
-  turn = wait_for_turn(path) catch FsError(reason) { fail explained(path, reason) }
-  saved = turn.replace(path, file, expected) catch e {
+  {
+    prepare(turn)
+    turn.publish()
+  } catch e {
     turn.end(is_renamed: false)
-    match e {
-      io.Error(error) => fail error
-      FsError(reason) => fail io.error(path, reason)
-    }
+    fail e
   }
 
-  turn.end(is_renamed: saved is not :overtaken)
+  saved = turn.sync_folder()
+  turn.end(is_renamed: true)
   saved
 }
 
-// Stet's own save says why a draft is denied, so this asks one that gives up before it writes.
-fn explained(path: Path, reason: FsError) -> io.Error {
+// Only Stet's own save says why a draft is denied. So this starts one for the sake of its error,
+// and gives it up before anything is written.
+fn error_from_trial_save(path: Path) -> io.Error {
   claim never uses files except [io.save_with]
   claim io.save_with never returned _
 
-  if reason is :denied {
-    io.save_with(path, _ => fail io.error(path, reason)) catch e { return e }
-  }
-
-  io.error(path, reason)
+  denied = io.error(path, :denied)
+  io.save_with(path, _ => fail denied) catch e { return e }
+  denied
 }
-
-// `target` is the path that any link leads to, and `folder` holds it.
-type Turn { target: Path, folder: OpenFile, draft: OpenFile }
 
 fn wait_for_turn(path: Path) -> Turn {
   start = Clock.monotonic()
@@ -91,6 +121,8 @@ fn wait_for_turn(path: Path) -> Turn {
 // This removes a draft that a killed command left.
 fn try_for_turn(path: Path) -> Turn? {
   target = file_details.resolve_link(path) catch e { fail e.reason }
+
+  // "new/" can only be a folder, but `name` drops the slash, and that would make the file "new".
   if target.display().ends_with("/") { fail FsError.invalid }
   name = target.name() else fail FsError.invalid
   folder = match Disk.open_to_change(:path(target)) {
@@ -99,20 +131,22 @@ fn try_for_turn(path: Path) -> Turn? {
   }
 
   match Disk.draft_in_turn(folder, name.bytes, :writable, mode: 0o666) {
-    :ok(draft) => Turn { target, folder, draft }
+    :ok(draft) => Turn { path, target, folder, draft }
     :failed(:busy) => none
     :failed(reason) => fail reason
   }
 }
 
-fn Turn.replace(self, path: Path, file: [u8], expected: [u8]?) -> Saved {
-  if not @finds(path, expected) { return :overtaken }
-  @draft.write_at(0, file)
-  sync(@draft)
+fn Turn.write_draft(self, file: [u8]) fails io.Error {
+  {
+    @draft.write_at(0, file)
+    sync(@draft)
+  } catch reason {
+    fail io.error(@path, reason)
+  }
+}
 
-  // Other programs don't wait for a turn, so look again as late as possible.
-  if not @finds(path, expected) { return :overtaken }
-  @publish()
+fn Turn.sync_folder(self) -> Saved {
   sync(@folder) catch reason {
     // Those two mean that this folder can never be synced, as on some disks.
     if reason is not :invalid | :unsupported { return :unsynced }
@@ -129,19 +163,19 @@ fn sync(opened: OpenFile) fails FsError {
   }
 }
 
-// Whether `path` has any bytes that are expected, and still leads to the file that's to be
-// replaced.
-fn Turn.finds(self, path: Path, expected: [u8]?) -> Bool {
-  bytes = expected else return true
-  found = io.open(path) catch io.Error { reason: :missing, .. } { return false }
-  @is_for(found) and found.size() == bytes.size and found.read_exact(0, bytes.size) == bytes
+// Whether `path` still leads to the file that's to be replaced, and that has the expected bytes.
+fn Turn.finds(self, expected: [u8]) -> Bool fails io.Error {
+  found = io.open(@path) catch io.Error { reason: :missing, .. } { return false }
+  @is_for(found)
+    and found.size() == expected.size
+    and found.read_exact(0, expected.size) == expected
 }
 
 fn Turn.is_for(self, file: io.File) -> Bool {
   match FileInfo.stat(:in_parent(@folder.id(), @target), false) {
     :ok(found) => found.is_same_file(file_details.metadata_of(file))
     :failed(:missing) => false
-    :failed(reason) => fail reason
+    :failed(reason) => fail io.error(@path, reason)
   }
 }
 
@@ -149,12 +183,12 @@ fn Turn.publish(self) {
   before = io.stat(@target)
   outcome = Disk.publish(@draft, even_if_canceled: true, stays_open: true)
   if outcome is :done { return }
-  if outcome is :failed(reason) and reason is not :other { fail reason }
+  if outcome is :failed(reason) and reason is not :other { fail io.error(@path, reason) }
 
   // The rename may have been made all the same. If it wasn't, the draft is open and keeps other
   // commands out, so the file is as it was.
   is_renamed = (io.stat(@target) != before) catch _ { false }
-  if not is_renamed { fail FsError.other }
+  if not is_renamed { fail io.error(@path, :other) }
 }
 
 // Dropping a draft doesn't remove it. A failure here changes nothing: what was saved has been
