@@ -9,6 +9,8 @@
 // what's wrong with it. `parse` uses both.
 must only panic explicitly
 
+part proofs/map_to_table
+
 import ./actions { Action, Label, Port, label_count, port_count }
 import ./batches { Batch }
 import ./common_lines { Window }

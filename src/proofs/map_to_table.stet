@@ -1,14 +1,14 @@
 // Joins what's proved of reading a map to what's proved of compiling it.
-import /src/actions { Label, drop }
-import /src/map_file
-import /src/map_format { meaning_of }
+part of map_file
+
+import /src/actions { drop }
 import /src/page_table
 
 // From a file's text to its table: a label on a line gets that line's action, and any other drops.
 pub proof fn table_follows_file(file: [u8], label: Label) {
-  require map_file.parse(file) succeeds
+  require parse(file) succeeds
 
-  spec map = map_file.parse(file)
+  spec map = parse(file)
 
   spec answer = page_table.compile(map).lookup(label)
   claim every line in file.parts('\n') {
