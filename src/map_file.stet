@@ -91,6 +91,7 @@ data NumberedRule { line: Int, rule: Rule }
 pub fn plain_parse(file: [u8]) -> SortedMap fails BadLine {
   claim succeeds == is_valid(file)
   claim if succeeds { is_permutation(result.rules, rules_in(file)) }
+  claim never panics
 
   // This comes first, since a line that was cut short may look like some other mistake.
   if not file.ends_with("\n") {
