@@ -80,8 +80,9 @@ fn print_size(map: LabelMap) -> u8 {
 }
 
 fn write_table(map: LabelMap, to: cli.File) -> u8 {
-  // The file gives every label just the action that the map gives it.
   claim never uses files except [table_store.save]
+
+  // The file gives every label just the action that the map gives it.
   claim before table_store.save(path, bytes) {
     path == to.path() and every label: Label {
       operation_in(bytes, label) == action_in(map.rules, label).operation()
@@ -115,8 +116,9 @@ fn write_table(map: LabelMap, to: cli.File) -> u8 {
 }
 
 fn reroute(target: cli.File, from: Port, to: Port) -> u8 {
-  // What's saved is a valid table file, and the reroute of the one that it's to replace.
   claim never uses files except [files.read, table_store.save_if_unchanged]
+
+  // What's saved is a valid table file, and the reroute of the one that it's to replace.
   claim before table_store.save_if_unchanged(path, expected, bytes) {
     path == target.path()
       and table_file.decode(bytes) succeeds

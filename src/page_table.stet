@@ -95,7 +95,7 @@ pub fn compile(map: LabelMap) -> PageTable {
   var top = [i16(0); top_size], store = PageStore.with_room(top_size)
   var page = [drop; page_size], number = 0
   for high in 0..top_size {
-    // The pages so far are all different, and give each label below this page its action.
+    // The pages so far give each label below this page its action.
     invariant store.page_count() <= high
     invariant high == 0 or number == high - 1 + top[high - 1]
     invariant every done in 0..high { 0 <= done + top[done] < store.page_count() }
@@ -130,6 +130,7 @@ pub fn PageTable.replacing(self, from: Action, to: Action) -> PageTable {
   var top = [i16(0); top_size], store = PageStore.with_room(@page_count())
   var page = [drop; page_size]
   for high in 0..top_size {
+    // The top entries so far point to stored pages, which give their labels the new actions.
     invariant store.page_count() <= high
     invariant every done in 0..high { 0 <= done + top[done] < store.page_count() }
     invariant every label in 0..high * page_size {
